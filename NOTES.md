@@ -1,0 +1,15 @@
+# Notes
+
+## Open questions
+- SPEC.md doesn't say what lies past the ends of a row. The caller chooses: unknown cells, the row's other end, or a border of one symbol. A *pattern* always has unknown cells around it, so an unreachable one can't appear anywhere in any row.
+- "Merely shift" is taken to mean after one step. Rings that come back only after several steps aren't looked for.
+- "Can never arise" is taken to mean as the result of a step. A designer can still start from such a pattern.
+- SPEC.md gives the budget no unit. It's counted in steps of work and not in time, so a search ends the same way on every machine.
+
+## Rules that must always hold
+1. Every row that I'm given as a predecessor steps to my target exactly.
+2. The count equals the length of the full list, which leaves out no predecessor and has none twice.
+3. A pattern is called unreachable only when no row leads to it.
+4. No unreachable pattern is shorter than those called shortest, and I'm told that there are none only when every pattern can arise.
+5. A ring that's said to stay still, or to shift by some amount, does just that.
+6. A search that runs out of budget says so, and gives me no answer, not even part of one.
