@@ -1,0 +1,49 @@
+// A slow, plain version of the package, written from SPEC.md. It has no graph, and uses nothing of
+// a Rule but its fields.
+import random
+import rowrules { Edges, Row, Rule }
+
+// What a generated test draws in order to make a rule.
+pub data Sketch { symbols: FewSymbols, width: ShortWidth, seed: u64 }
+
+pub type FewSymbols = Int where 2 <= it <= 3
+pub type ShortWidth = Int where 1 <= it <= 4
+
+pub fn Sketch.rule(self) -> Rule {
+  var rng = random.new(@seed)
+  table = List.filled_by(@symbols.pow(@width), _ => u8(rng.below(@symbols)))
+  Rule.new(@symbols, @width, table, rng.below(@width))
+}
+
+pub const all_edges: List<Edges> = [:open, :ring, :border(0), :border(1)]
+
+// Returns every row of this size, in dictionary order.
+pub fn all_rows(symbols: Int, size: Int) -> List<Row> {
+  if size == 0 { return [[]] }
+  all_rows(symbols, size - 1).flat_map(row => List.filled_by(symbols, last => row + [u8(last)]))
+}
+
+pub fn step(rule: Rule, row: [u8], edges: Edges) -> Row {
+  List.filled_by(row.size, at => at).filter_map(at => next_symbol(rule, row, at, edges))
+}
+
+// Returns none if the cell's window reaches an unknown cell.
+fn next_symbol(rule: Rule, row: [u8], at: Int, edges: Edges) -> u8? {
+  var entry = 0
+  for place in 0..rule.width {
+    cell = try cell_at(row, at - rule.left + place, edges)
+    entry += Int(cell) * rule.symbols.pow(rule.width - 1 - place)
+  }
+
+  rule.table[entry]
+}
+
+fn cell_at(row: [u8], at: Int, edges: Edges) -> u8? {
+  if 0 <= at < row.size { return row[at] }
+
+  match edges {
+    :open => none
+    :ring => cell_at(row, if at < 0 { at + row.size } else { at - row.size }, edges)
+    :border(symbol) => symbol
+  }
+}

@@ -1,0 +1,50 @@
+import rowrules { Rule }
+import ./model { Sketch }
+
+test "a Wolfram number's lowest bit is for the window 000" {
+  expect Rule.elementary(110).table == [0, 1, 1, 1, 0, 1, 1, 0]
+}
+
+test "rule 30 grows its known triangle" {
+  rule = Rule.elementary(30)
+  expect rule.step([0, 0, 0, 1, 0, 0, 0], :ring) == [0, 0, 1, 1, 1, 0, 0]
+  expect rule.step([0, 0, 1, 1, 1, 0, 0], :open) == [1, 1, 0, 0, 1]
+  expect rule.step([0, 1, 1, 0, 0, 1, 0], :border(0)) == [1, 1, 0, 1, 1, 1, 1]
+}
+
+test "an even window has its extra cell on the right, unless the caller moves it" {
+  last_cell: List<u8> = [0, 1, 0, 1]
+  expect Rule.new(2, 2, last_cell).step([0, 1, 0], :ring) == [1, 0, 0]
+  expect Rule.new(2, 2, last_cell, left: 1).step([0, 1, 0], :ring) == [0, 1, 0]
+}
+
+test "a step agrees with the model, even on rows that are shorter than the window" (
+  sketch: Sketch,
+) {
+  rule = sketch.rule()
+  for edges in model.all_edges {
+    for size in (if edges is :open { rule.width } else { 1 })..=5 {
+      for row in model.all_rows(rule.symbols, size) {
+        expect rule.step(row, edges) == model.step(rule, row, edges)
+      }
+    }
+  }
+}
+
+test "a rule that makes no sense is refused" {
+  expect Rule.new(1, 1, [0]) fails :symbol_count(1)
+  expect Rule.new(257, 1, [0]) fails :symbol_count(257)
+  expect Rule.new(2, 0, [0]) fails :width(0)
+  expect Rule.new(2, 2, [0, 1, 0]) fails :table_size(3)
+  expect Rule.new(2, Int.max_value(), []) fails :table_size(0)
+  expect Rule.new(2, 1, [0, 2]) fails :table_entry(1)
+  expect Rule.new(2, 1, [0, 1], left: each(-1, 1)) fails :cell_outside_window
+}
+
+test "a row that the rule can't step is refused" {
+  rule = Rule.elementary(30)
+  expect rule.step([], each(model.all_edges)) fails :too_short
+  expect rule.step([0, 1], :open) fails :too_short
+  expect rule.step([0, 1, 2], :ring) fails :unknown_symbol_at(2)
+  expect rule.step([0, 1, 1], :border(2)) fails :unknown_border
+}
