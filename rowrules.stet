@@ -2,9 +2,10 @@
 
 pub module
 
-part src/rule, src/edges
+part src/rule, src/edges, src/overlap, src/count
 
-import ./src/numbering { are_digits, number_of, value }
+import big
+import ./src/numbering { are_digits, digits, digits_of, number_of, value }
 
 // A row of cells, from left to right. A rule with n symbols calls them 0 to n - 1.
 pub type Row = List<u8>

@@ -14,6 +14,14 @@ pub spec fn value(cells: [u8], base: Int) -> Int {
   value(cells[..cells.size - 1], base) * base + last
 }
 
+// A number's last `size` digits.
+pub spec fn digits(number: Int, base: Base, size: Int) -> [u8] {
+  claim result.size == max(size, 0) and are_digits(result, base)
+
+  if size <= 0 { return [] }
+  digits(number / base, base, size - 1) + [u8(number.floor_mod(base))]
+}
+
 pub fn number_of(cells: [u8], base: Base) -> Int {
   claim result == value(cells, base)
 
@@ -27,4 +35,20 @@ pub fn number_of(cells: [u8], base: Base) -> Int {
   number
 }
 
+pub fn digits_of(number: Size, base: Base, size: Size) -> List<u8> {
+  claim result == digits(number, base, size)
+
+  var cells = List.filled(size, u8(0)), rest = number
+  for at in reverse 0..size {
+    invariant cells.size == size
+    invariant digits(rest, base, at) + cells[at..] == digits(number, base, size)
+
+    cells[at] = u8(rest % base)
+    rest /= base
+  }
+
+  cells
+}
+
 expect number_of([1, 0, 2], 3) == 11
+expect digits_of(11, 3, 4) == [0, 1, 0, 2]

@@ -13,8 +13,13 @@ pub type Rule {
   pub readonly left: Size,
   // The next symbol for each window, with the windows in dictionary order: 000, 001, 010 and so on.
   pub readonly table: List<u8>,
+  // The overlap graph: each node's links, by the symbol that they add.
+  links: List<List<Link>>,
 } where left < width
   claim @table.size == @symbols.power(@width) and are_digits(@table, @symbols)
+  claim @links.size == @symbols.power(@width - 1) and is_overlap_graph(@links, @symbols, @table)
+
+pub Rule is Equal
 
 // Why a rule was refused.
 pub type BadRule =
@@ -64,7 +69,7 @@ pub fn Rule.new(symbols: Int, width: Int, table: [u8], left: Int? = none) -> Rul
   cells_on_left = left else ((width - 1) / 2)
   if not (0 <= cells_on_left < width) { fail :cell_outside_window }
 
-  Rule { symbols: base, width, left: cells_on_left, table }
+  Rule { symbols: base, width, left: cells_on_left, table, links: link_windows(base, table) }
 }
 
 // Returns the rule of two symbols and three cells that has this Wolfram number, such as 30 or 110.

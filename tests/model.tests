@@ -47,3 +47,13 @@ fn cell_at(row: [u8], at: Int, edges: Edges) -> u8? {
     :border(symbol) => symbol
   }
 }
+
+// Steps every row, and files it under the row of `size` cells that it leads to.
+pub fn predecessors_by_target(rule: Rule, size: Int, edges: Edges) -> Map<Row, List<Row>> {
+  var found = Map.of(all_rows(rule.symbols, size), target => (target, List<Row>()))
+  for row in all_rows(rule.symbols, if edges is :open { size + rule.width - 1 } else { size }) {
+    found.get_or_insert(step(rule, row, edges), []).push(row)
+  }
+
+  found
+}
