@@ -2,10 +2,24 @@
 
 pub module
 
-part src/rule, src/edges, src/overlap, src/count
+part src/rule, src/edges, src/overlap, src/count, src/predecessors
 
 import big
+import ./src/budget as budgets { Meter }
 import ./src/numbering { are_digits, digits, digits_of, number_of, value }
 
 // A row of cells, from left to right. A rule with n symbols calls them 0 to n - 1.
 pub type Row = List<u8>
+
+// The most results that a search should return. It can't be 0, so that an empty list always means
+// that there's nothing to find.
+pub type Limit = Size where it >= 1
+
+// More results than a list can hold.
+pub const no_limit: Limit = 1 << 56
+
+// How a search fails if it needs more steps than its budget. It then gives no answer at all.
+pub type OutOfBudget = budgets.OutOfBudget
+
+// In steps, each of which is roughly one link followed or one cell written.
+pub const default_budget = 100_000_000

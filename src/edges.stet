@@ -35,3 +35,8 @@ fn Rule.pad(self, row: [u8], edges: Edges) -> List<u8> {
     :border(cell) => List.filled_by(size, at => row.get(at - @left) else cell)
   }
 }
+
+// Returns the row whose strip this is.
+fn Rule.trim(self, strip: [u8], edges: Edges) -> Row {
+  if edges is :open { strip } else { strip[@left..@left + strip.size - (@width - 1)] }
+}

@@ -1,7 +1,7 @@
 // A slow, plain version of the package, written from SPEC.md. It has no graph, and uses nothing of
 // a Rule but its fields.
 import random
-import rowrules { Edges, Row, Rule }
+import rowrules { Edges, OutOfBudget, Row, Rule }
 
 // What a generated test draws in order to make a rule.
 pub data Sketch { symbols: FewSymbols, width: ShortWidth, seed: u64 }
@@ -56,4 +56,24 @@ pub fn predecessors_by_target(rule: Rule, size: Int, edges: Edges) -> Map<Row, L
   }
 
   found
+}
+
+// Whether `chosen` has as many of `rows` as the limit allows, in the same order, and nothing else.
+pub fn is_selection(chosen: [Row], rows: [Row], limit: Int) -> Bool {
+  chosen.size == min(rows.size, limit) and chosen == rows.filter(row => chosen.has(row))
+}
+
+// Raises a search's budget from 0. It has to report each one as used up, until it gives the same
+// answer as it does with plenty.
+pub fn expect_all_or_nothing<T: Equal, E>(search: fn(Size) -> T fails E | OutOfBudget) {
+  whole = search(rowrules.default_budget)
+  for budget in 0..=rowrules.default_budget {
+    answer = search(budget) catch OutOfBudget(failure) {
+      expect failure.budget == budget
+      continue
+    }
+
+    expect budget > 0 and answer == whole
+    return
+  }
 }
