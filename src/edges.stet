@@ -38,5 +38,13 @@ fn Rule.pad(self, row: [u8], edges: Edges) -> List<u8> {
 
 // Returns the row whose strip this is.
 fn Rule.trim(self, strip: [u8], edges: Edges) -> Row {
+  require strip.size >= @width
+  claim result == @inside(strip, edges)
+
   if edges is :open { strip } else { strip[@left..@left + strip.size - (@width - 1)] }
+}
+
+spec fn Rule.inside(self, strip: [u8], edges: Edges) -> [u8] {
+  if edges is :open or strip.size < @width { return strip }
+  strip[@left..@left + strip.size - (@width - 1)]
 }

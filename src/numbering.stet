@@ -50,5 +50,45 @@ pub fn digits_of(number: Size, base: Base, size: Size) -> List<u8> {
   cells
 }
 
+pub proof fn value_of_digits(number: Int, base: Base, size: Int) {
+  require size >= 0, 0 <= number < base.power(size)
+  decreases size
+  claim value(digits(number, base, size), base) == number
+
+  if size > 0 {
+    quotient_bound(number, base, base.power(size - 1))
+    value_of_digits(number / base, base, size - 1)
+  }
+}
+
+pub proof fn digits_of_value(cells: [u8], base: Base) {
+  require are_digits(cells, base)
+  claim digits(value(cells, base), base, cells.size) == cells
+
+  if cells.last() is some(last) {
+    front = cells[..cells.size - 1]
+    index_splits(value(front, base), last, base)
+    digits_of_value(front, base)
+  }
+}
+
+pub proof fn remainder_drops_first_digit(cells: [u8], base: Base) {
+  require cells.size > 0, are_digits(cells, base)
+  claim value(cells, base) % base.power(cells.size - 1) == value(cells[1..], base)
+
+  value_by_first_digit(cells, base)
+  index_splits(cells[0], value(cells[1..], base), base.power(cells.size - 1))
+}
+
+proof fn value_by_first_digit(cells: [u8], base: Base) {
+  require cells.size > 0
+  claim value(cells, base) == cells[0] * base.power(cells.size - 1) + value(cells[1..], base)
+
+  if cells.size > 1 {
+    value_by_first_digit(cells[..cells.size - 1], base)
+    prove cells[..cells.size - 1][1..] == cells[1..][..cells.size - 2]
+  }
+}
+
 expect number_of([1, 0, 2], 3) == 11
 expect digits_of(11, 3, 4) == [0, 1, 0, 2]

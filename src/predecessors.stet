@@ -14,6 +14,12 @@ pub fn Rule.predecessors(
   limit: Limit = no_limit,
   budget: Size = default_budget,
 ) -> List<Row> fails BadRow | OutOfBudget {
+  claim if succeeds {
+    every row in result { @leads_to(row, target, edges) }
+  }
+
+  claim if succeeds { result.size == min(@predecessor_count(target, edges), limit) }
+
   @check_row(target, edges)
   var meter = Meter.new(budget)
   var rows = @list_predecessors(target, edges, limit, edit meter)
@@ -34,66 +40,101 @@ fn Rule.list_predecessors(
   limit: Limit,
   edit meter: Meter,
 ) -> List<Row> fails OutOfBudget {
-  var rows = List<Row>(), counts = List<List<Size>>(), counted_for: Goal? = none
-  for start in 0..@links.size {
-    if rows.size == limit { break }
+  proved require @accepts(target, edges)
+  claim if succeeds { result.size == min(@predecessor_count(target, edges), limit) }
+  claim if succeeds {
+    every row in result { @leads_to(row, target, edges) }
+  }
 
-    goal = @goal_from(start, edges) else continue
-    if counted_for != goal {
-      meter.spend(@table.size, times: target.size)
-      counts = @capped_counts(target, goal, limit)
-      counted_for = goal
+  var rows = List<Row>(), counts = WalkCounts { labels: target, goal: :anywhere, cap: limit }
+  for start in 0..@links.size {
+    invariant rows.size == min(@walks_before(start, target, edges), limit)
+    invariant every row in rows { @leads_to(row, target, edges) }
+    invariant counts.labels == target and counts.cap == limit
+    invariant counts.layers.size == 0 or @is_complete(counts)
+
+    if rows.size == limit {
+      proof @walks_before_grows(start, @links.size, target, edges)
+      break
     }
 
-    wanted = min(counts[target.size][start], limit - rows.size)
+    goal = @goal_from(start, edges) else continue
+    if counts.layers.is_empty() or counts.goal != goal {
+      meter.spend(@table.size, times: target.size)
+      counts = @capped_counts(target, goal, limit)
+    }
+
+    wanted = min(counts.layers[target.size][start], limit - rows.size)
     meter.spend(target.size * @symbols + @width, times: wanted)
-    for position in 0..wanted {
-      rows.push(@trim(@nth_walk(start, position, target, counts), edges))
+    for rank in 0..wanted {
+      invariant rows.size == @walks_before(start, target, edges) + rank
+      invariant every row in rows { @leads_to(row, target, edges) }
+
+      strip = @nth_walk(start, rank, counts)
+      proof @walk_is_predecessor(strip, target, edges)
+      rows.push(@trim(strip, edges))
     }
   }
 
   rows
 }
 
-// Counts the walks from every node, up to `cap`. Entry n of the result is for the last n labels.
-// The cap keeps the counts small, and makes no difference to the first `cap` walks.
-fn Rule.capped_counts(self, labels: [u8], goal: Goal, cap: Limit) -> List<List<Size>> {
-  var counts = List<List<Size>>()
-  counts.push(List.filled_by(@links.size, node => if @can_finish_at(node, goal) { 1 } else { 0 }))
+// How many walks lead from each node to the goal. Layer n is for those that spell the last n
+// labels. The cap keeps the counts small, and makes no difference to the first `cap` walks.
+type WalkCounts { labels: [u8], goal: Goal, cap: Limit, layers: List<List<Size>> = [] }
+
+fn Rule.capped_counts(self, labels: [u8], goal: Goal, cap: Limit) -> WalkCounts {
+  claim result.labels == labels and result.goal == goal and result.cap == cap
+  claim @is_complete(result)
+
+  var layers = List<List<Size>>()
+  layers.push(List.filled_by(@links.size, node => if @can_finish_at(node, goal) { 1 } else { 0 }))
   for at, label in reverse labels {
-    counts.push(@counts_before(counts[labels.size - 1 - at], label, cap))
-  }
-
-  counts
-}
-
-// Given the capped counts for some labels, returns those for one more label in front of them.
-fn Rule.counts_before(self, later: [Size], label: u8, cap: Limit) -> List<Size> {
-  var counts = List<Size>()
-  counts.reserve(@links.size)
-  for links in @links {
-    var count: Size = 0
-    for link in links {
-      if link.label == label { count = min(count + later[link.to], cap) }
+    invariant layers.size == labels.size - at + 1
+    invariant every n in 0..layers.size {
+      @is_layer(layers[n], labels[labels.size - n..], goal, cap)
     }
 
-    counts.push(count)
+    later = layers[layers.size - 1]
+    prove @is_layer(later, labels[at..][1..], goal, cap)
+    var layer = List<Size>.filled(@links.size, 0)
+    for node, links in @links {
+      invariant every done in 0..node { layer[done] == min(@walks(done, labels[at..], goal), cap) }
+
+      var count: Size = 0
+      for symbol, link in links {
+        invariant count == min(@walks_below(node, symbol, labels[at..], goal), cap)
+
+        if link.label == label { count = min(count + later[link.to], cap) }
+      }
+
+      layer[node] = count
+    }
+
+    layers.push(layer)
   }
 
-  counts
+  WalkCounts { labels, goal, cap, layers }
 }
 
-// Returns the strip at `position`, in dictionary order, among the counted walks from `start`.
-fn Rule.nth_walk(
-  self,
-  start: Size,
-  position: Size,
-  labels: [u8],
-  counts: [List<Size>],
-) -> List<u8> {
-  var strip = digits_of(start, @symbols, @width - 1), node = start, to_skip = position
-  for at, label in labels {
-    symbol = choose_link(@links[node], label, counts[labels.size - 1 - at], edit to_skip)
+// Returns the strip of the walk that has `rank` others from `start` before it, in dictionary order.
+fn Rule.nth_walk(self, start: Size, rank: Size, counts: WalkCounts) -> List<u8> {
+  proved require @is_complete(counts), start < @links.size
+  proved require rank < min(@walks(start, counts.labels, counts.goal), counts.cap)
+  claim @yields(result, counts.labels) and are_digits(result, @symbols)
+  claim @first_node(result) == start and @meets(@last_node(result), counts.goal)
+
+  labels = counts.labels
+  var strip = digits_of(start, @symbols, @width - 1), node = start, to_skip = rank
+  proof numbering.value_of_digits(start, @symbols, @width - 1)
+  for at in 0..labels.size {
+    invariant @yields(strip, labels[..at]) and are_digits(strip, @symbols)
+    invariant @first_node(strip) == start and @last_node(strip) == node and node < @links.size
+    invariant to_skip < min(@walks(node, labels[at..], counts.goal), counts.cap)
+
+    symbol = @choose_link(node, at, counts, edit to_skip)
+    proof @link_extends_walk(strip, labels[..at], symbol)
+    prove labels[..at] + [labels[at]] == labels[..at + 1]
     strip.push(symbol)
     node = @links[node][symbol].to
   }
@@ -101,14 +142,36 @@ fn Rule.nth_walk(
   strip
 }
 
-// Returns the symbol that a walk adds next, if `to_skip` walks from the same node come before it.
-// It leaves `to_skip` as the number of those that take the same link.
-fn choose_link(links: [Link], label: u8, later: [Size], edit to_skip: Size) -> u8 {
-  for symbol, link in links {
-    if link.label != label { continue }
+// Returns the symbol that a walk adds for the label at `at`, if `to_skip` walks from the same node
+// come before it. It leaves `to_skip` as the number of those that take the same link.
+fn Rule.choose_link(self, node: Size, at: Size, counts: WalkCounts, edit to_skip: Size) -> u8 {
+  proved require @is_complete(counts), node < @links.size, at < counts.labels.size
+  proved require to_skip < min(@walks(node, counts.labels[at..], counts.goal), counts.cap)
+  claim result < @symbols and @links[node][result].label == counts.labels[at]
+  claim to_skip == old to_skip - @walks_below(node, result, counts.labels[at..], counts.goal)
+  claim to_skip < @walks(@links[node][result].to, counts.labels[at + 1..], counts.goal)
+
+  later = counts.layers[counts.labels.size - 1 - at]
+  prove @is_layer(later, counts.labels[at..][1..], counts.goal, counts.cap)
+  for symbol, link in @links[node] {
+    invariant to_skip == old to_skip - @walks_below(node, symbol, counts.labels[at..], counts.goal)
+
+    if link.label != counts.labels[at] { continue }
     if to_skip < later[link.to] { return u8(symbol) }
     to_skip -= later[link.to]
   }
 
-  panic("a walk's position is less than the count of walks")
+  panic("a walk's rank is less than the count of walks")
+}
+
+spec fn Rule.is_complete(self, counts: WalkCounts) -> Bool {
+  labels = counts.labels
+  counts.layers.size == labels.size + 1 and every n in 0..counts.layers.size {
+    @is_layer(counts.layers[n], labels[labels.size - n..], counts.goal, counts.cap)
+  }
+}
+
+spec fn Rule.is_layer(self, layer: [Size], labels: [u8], goal: Goal, cap: Int) -> Bool {
+  layer.size == @links.size
+    and every node in 0..layer.size { layer[node] == min(@walks(node, labels, goal), cap) }
 }
