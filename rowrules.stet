@@ -3,7 +3,7 @@
 pub module
 
 part src/rule, src/edges, src/overlap, src/count, src/predecessors
-part src/lemmas/walks, src/lemmas/strips
+part src/lemmas/walks, src/lemmas/strips, src/lemmas/ranks
 
 import big
 import ./src/budget as budgets { Meter }

@@ -19,18 +19,39 @@ pub fn Rule.predecessors(
   }
 
   claim if succeeds { result.size == min(@predecessor_count(target, edges), limit) }
+  claim if succeeds { result.all_distinct(row => row) }
+  claim if succeeds and result.size < limit {
+    every row: Row {
+      if @leads_to(row, target, edges) { result.has(row) }
+    }
+  }
 
   @check_row(target, edges)
   var meter = Meter.new(budget)
   var rows = @list_predecessors(target, edges, limit, edit meter)
+  prove every row: Row {
+    if @leads_to(row, target, edges) and rows.size < limit { rows.has(row) }
+  } by {
+    @none_is_missing(rows, row, target, edges)
+  }
+
+  prove rows.all_distinct(row => row)
+  spec unsorted = rows
   rows.sort()
+  proof permutation_distinct(unsorted, rows, row => row)
   rows
 }
 
 // Returns whether any row steps to `target`.
 pub fn Rule.can_reach(self, target: [u8], edges: Edges, budget: Size = default_budget) -> Bool
     fails BadRow | OutOfBudget {
-  not @predecessors(target, edges, limit: 1, budget: budget).is_empty()
+  claim if succeeds {
+    result == any row: Row { @leads_to(row, target, edges) }
+  }
+
+  rows = @predecessors(target, edges, limit: 1, budget: budget)
+  prove rows.is_empty() or @leads_to(rows[0], target, edges)
+  not rows.is_empty()
 }
 
 fn Rule.list_predecessors(
@@ -42,14 +63,12 @@ fn Rule.list_predecessors(
 ) -> List<Row> fails OutOfBudget {
   proved require @accepts(target, edges)
   claim if succeeds { result.size == min(@predecessor_count(target, edges), limit) }
-  claim if succeeds {
-    every row in result { @leads_to(row, target, edges) }
-  }
+  claim if succeeds { @are_in_position(result, target, edges) }
 
   var rows = List<Row>(), counts = WalkCounts { labels: target, goal: :anywhere, cap: limit }
   for start in 0..@links.size {
     invariant rows.size == min(@walks_before(start, target, edges), limit)
-    invariant every row in rows { @leads_to(row, target, edges) }
+    invariant @are_in_position(rows, target, edges)
     invariant counts.labels == target and counts.cap == limit
     invariant counts.layers.size == 0 or @is_complete(counts)
 
@@ -68,7 +87,7 @@ fn Rule.list_predecessors(
     meter.spend(target.size * @symbols + @width, times: wanted)
     for rank in 0..wanted {
       invariant rows.size == @walks_before(start, target, edges) + rank
-      invariant every row in rows { @leads_to(row, target, edges) }
+      invariant @are_in_position(rows, target, edges)
 
       strip = @nth_walk(start, rank, counts)
       proof @walk_is_predecessor(strip, target, edges)
@@ -123,6 +142,7 @@ fn Rule.nth_walk(self, start: Size, rank: Size, counts: WalkCounts) -> List<u8> 
   proved require rank < min(@walks(start, counts.labels, counts.goal), counts.cap)
   claim @yields(result, counts.labels) and are_digits(result, @symbols)
   claim @first_node(result) == start and @meets(@last_node(result), counts.goal)
+  claim @rank(result, counts.labels, counts.goal) == rank
 
   labels = counts.labels
   var strip = digits_of(start, @symbols, @width - 1), node = start, to_skip = rank
@@ -130,6 +150,7 @@ fn Rule.nth_walk(self, start: Size, rank: Size, counts: WalkCounts) -> List<u8> 
   for at in 0..labels.size {
     invariant @yields(strip, labels[..at]) and are_digits(strip, @symbols)
     invariant @first_node(strip) == start and @last_node(strip) == node and node < @links.size
+    invariant @rank(strip, labels, counts.goal) + to_skip == rank
     invariant to_skip < min(@walks(node, labels[at..], counts.goal), counts.cap)
 
     symbol = @choose_link(node, at, counts, edit to_skip)

@@ -50,6 +50,23 @@ proof fn Rule.walk_is_predecessor(self, strip: [u8], target: [u8], edges: Edges)
   prove @strip(row, edges) == strip by { cases edges }
 }
 
+proof fn Rule.predecessor_is_walk(self, row: [u8], target: [u8], edges: Edges) {
+  require @leads_to(row, target, edges)
+
+  spec strip = @strip(row, edges)
+
+  claim are_digits(strip, @symbols) and @suits(strip, edges) and @inside(strip, edges) == row
+
+  if edges is :ring {
+    prove every at in 0..@width - 1 { strip[at] == strip[at + row.size] } by {
+      full_turn(at - @left, row.size)
+    }
+  }
+
+  prove are_digits(strip, @symbols) and @has_edges(strip, edges) by { cases edges }
+  @goals_describe_edges(strip, edges)
+}
+
 // A strip that ends as it begins repeats any `period` of its cells, in both directions.
 proof fn repeats_from(strip: [u8], period: Int, from: Int, at: Int) {
   require period > 0, 0 <= from <= strip.size - period, 0 <= at < strip.size
