@@ -2,11 +2,12 @@
 
 pub module
 
-part src/rule, src/edges, src/overlap, src/count, src/predecessors
+part src/rule, src/edges, src/overlap, src/count, src/predecessors, src/unreachable
 part src/lemmas/walks, src/lemmas/strips, src/lemmas/ranks
 
 import big
 import ./src/budget as budgets { Meter }
+import ./src/node_set { NodeSet }
 import ./src/numbering { are_digits, digits, digits_of, number_of, value }
 
 // A row of cells, from left to right. A rule with n symbols calls them 0 to n - 1.

@@ -77,3 +77,14 @@ pub fn expect_all_or_nothing<T: Equal, E>(search: fn(Size) -> T fails E | OutOfB
     return
   }
 }
+
+// Returns an empty list if every pattern of up to `up_to` cells has a predecessor.
+pub fn shortest_unreachable(rule: Rule, up_to: Int) -> List<Row> {
+  for size in 1..=up_to {
+    made = Set.of(all_rows(rule.symbols, size + rule.width - 1).map(row => step(rule, row, :open)))
+    missing = all_rows(rule.symbols, size).filter(pattern => not made.has(pattern))
+    if not missing.is_empty() { return missing }
+  }
+
+  []
+}

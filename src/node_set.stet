@@ -1,0 +1,32 @@
+// A set of a graph's nodes, with a bit for each. Unlike a bitset.BitSet, it can be a Map's key.
+
+pub type NodeSet { words: List<u64> }
+
+// Returns an empty set with room for the nodes below `nodes`.
+pub fn NodeSet.new(nodes: Size) -> NodeSet { NodeSet { words: List.filled(nodes.ceil_div(64), 0) } }
+
+pub fn NodeSet.full(nodes: Size) -> NodeSet {
+  var set = NodeSet.new(nodes)
+  for node in 0..nodes { set.add_if(node, true) }
+  set
+}
+
+pub fn NodeSet.has(self, node: Size) -> Bool {
+  @words.get(node / 64) is some(word) and (word >> (node % 64)) & 1 == 1
+}
+
+// This takes the condition so as not to branch on it, since in a search it's as good as random.
+pub fn NodeSet.add_if(edit self, node: Size, condition: Bool) {
+  @words[node / 64] |= u64(if condition { 1 } else { 0 }) << (node % 64)
+}
+
+pub fn NodeSet.is_empty(self) -> Bool { @words.all(word => word == 0) }
+
+test "a set has just what was added, on either side of a word's end" {
+  added = each(0, 63, 64, 129)
+  var set = NodeSet.new(130)
+  set.add_if(5, false)
+  expect set.is_empty()
+  set.add_if(added, true)
+  for node in 0..200 { expect set.has(node) == (node == added) }
+}
