@@ -3,7 +3,7 @@
 pub module
 
 part src/rule, src/edges, src/overlap, src/count, src/predecessors, src/unreachable
-part src/lemmas/walks, src/lemmas/strips, src/lemmas/ranks
+part src/lemmas/walks, src/lemmas/strips, src/lemmas/ranks, src/lemmas/starts
 
 import big
 import ./src/budget as budgets { Meter }

@@ -7,9 +7,7 @@ part of rowrules
 pub fn Rule.count_predecessors(self, target: [u8], edges: Edges) -> big.Nat fails BadRow {
   claim succeeds == @accepts(target, edges)
   claim if succeeds { result.value() == @predecessor_count(target, edges) }
-  claim if succeeds and result.value() == 0 {
-    every row: Row { not @leads_to(row, target, edges) }
-  }
+  claim if succeeds and result.value() == 0 { @has_no_predecessor(target, edges) }
 
   @check_row(target, edges)
 
@@ -27,12 +25,7 @@ pub fn Rule.count_predecessors(self, target: [u8], edges: Edges) -> big.Nat fail
     total = total.add(counts[start])
   }
 
-  prove every row: Row {
-    if @leads_to(row, target, edges) { total.value() > 0 }
-  } by {
-    @position_is_in_range(row, target, edges)
-  }
-
+  proof @zero_means_none(target, edges)
   total
 }
 

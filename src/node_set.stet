@@ -3,9 +3,15 @@
 pub type NodeSet { words: List<u64> }
 
 // Returns an empty set with room for the nodes below `nodes`.
-pub fn NodeSet.new(nodes: Size) -> NodeSet { NodeSet { words: List.filled(nodes.ceil_div(64), 0) } }
+pub fn NodeSet.new(nodes: Size) -> NodeSet {
+  claim every node: Size { not result.has(node) }
+
+  NodeSet { words: List.filled(nodes.ceil_div(64), 0) }
+}
 
 pub fn NodeSet.full(nodes: Size) -> NodeSet {
+  claim every node in 0..nodes { result.has(node) }
+
   var set = NodeSet.new(nodes)
   for node in 0..nodes { set.add_if(node, true) }
   set
@@ -17,16 +23,28 @@ pub fn NodeSet.has(self, node: Size) -> Bool {
 
 // This takes the condition so as not to branch on it, since in a search it's as good as random.
 pub fn NodeSet.add_if(edit self, node: Size, condition: Bool) {
+  claim every other: Size {
+    @has(other) == ((old self).has(other) or (other == node and condition))
+  }
+
   @words[node / 64] |= u64(if condition { 1 } else { 0 }) << (node % 64)
 }
 
-pub fn NodeSet.is_empty(self) -> Bool { @words.all(word => word == 0) }
+pub fn NodeSet.has_any_below(self, nodes: Size) -> Bool {
+  claim result == any node in 0..nodes { @has(node) }
+
+  for node in 0..nodes {
+    if @has(node) { return true }
+  }
+
+  false
+}
 
 test "a set has just what was added, on either side of a word's end" {
   added = each(0, 63, 64, 129)
   var set = NodeSet.new(130)
   set.add_if(5, false)
-  expect set.is_empty()
+  expect not set.has_any_below(130)
   set.add_if(added, true)
   for node in 0..200 { expect set.has(node) == (node == added) }
 }

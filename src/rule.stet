@@ -95,6 +95,10 @@ pub spec fn Rule.leads_to(self, row: [u8], target: [u8], edges: Edges) -> Bool {
   @accepts(row, edges) and target.size > 0 and @yields(@strip(row, edges), target)
 }
 
+pub spec fn Rule.has_no_predecessor(self, target: [u8], edges: Edges) -> Bool {
+  every row: Row { not @leads_to(row, target, edges) }
+}
+
 // Whether the table turns each of a strip's windows into the target's cell at that position.
 spec fn Rule.yields(self, strip: [u8], target: [u8]) -> Bool {
   strip.size == target.size + @width - 1 and every at in 0..target.size {

@@ -25,32 +25,107 @@ pub fn Rule.shortest_unreachable(
   limit: Limit = no_limit,
   budget: Size = default_budget,
 ) -> List<Row> fails OutOfBudget {
+  claim if succeeds {
+    every pattern in result {
+      @accepts(pattern, :open) and @has_no_predecessor(pattern, :open)
+    }
+  }
+
+  // Whatever is shorter than one of these can be reached. If there are none, then anything can.
+  claim if succeeds {
+    every other: Row {
+      if @accepts(other, :open)
+          and (result.is_empty() or any pattern in result { other.size < pattern.size }) {
+        @predecessor_count(other, :open) > 0
+      }
+    }
+  }
+
   var meter = Meter.new(budget)
   every_node = NodeSet.full(@links.size)
   var levels: List<Level> = [[MapEntry { key: every_node, value: [] }]], seen = Set.of([every_node])
+  spec first = levels[0][0].key
+  prove first.has(0) and seen.has(first) and @are_starts(first, [])
   loop {
-    level = @next_level(levels[levels.size - 1], seen, edit meter)
-    if level.is_empty() { return [] }
-
-    if level.find_where(entry => entry.key.is_empty()) is some(dead_end) {
-      levels.push(level)
-      return trace_back(levels, dead_end, limit, edit meter).sorted()
+    invariant @are_levels(levels) and @has_seen_below(levels.size, seen)
+    invariant every set in seen { @has_a_node(set) }
+    invariant every set in seen {
+      @is_explored(set, seen) or is_in_level(set, levels[levels.size - 1])
     }
 
-    for entry in level { seen.add(entry.key) }
+    spec before = seen
+    level = @next_level(levels[levels.size - 1], edit seen, edit meter)
+    prove every set in before { seen.has(set) and @is_explored(set, seen) }
+    proof @level_adds_a_cell(levels.size, before, seen)
+    if level.is_empty() {
+      prove every other: Row {
+        if @accepts(other, :open) { @predecessor_count(other, :open) > 0 }
+      } by {
+        @all_is_seen(other.size + 1, seen)
+        @seen_is_reachable(other, other.size + 1, seen)
+      }
+
+      return []
+    }
+
+    empty_set = level.find_where(entry => not entry.key.has_any_below(@links.size))
     levels.push(level)
+    if empty_set is some(at) {
+      prove every other: Row {
+        if @accepts(other, :open) and other.size < levels.size - 1 {
+          @predecessor_count(other, :open) > 0
+        }
+      } by {
+        @seen_is_reachable(other, levels.size - 1, before)
+      }
+
+      return @trace_back(levels, at, limit, edit meter).sorted()
+    }
   }
 }
 
-fn Rule.next_level(self, level: Level, seen: Set<NodeSet>, edit meter: Meter) -> Level
+// Returns the sets that one more symbol makes of this level's, if they're new, and adds them to
+// `seen`.
+fn Rule.next_level(self, level: Level, edit seen: Set<NodeSet>, edit meter: Meter) -> Level
     fails OutOfBudget {
+  claim if succeeds {
+    @follows(result, level) and every entry in level { @is_explored(entry.key, seen) }
+  }
+
+  claim if succeeds {
+    every set: NodeSet {
+      seen.has(set) == ((old seen).has(set) or is_in_level(set, result))
+    }
+  }
+
   meter.spend(@table.size + @symbols * steps_per_set, times: level.size)
 
   var found = Map<NodeSet, List<Origin>>()
   for parent, entry in level {
-    for symbol, starts in @starts_by_symbol(entry.key) {
-      if seen.has(starts) { continue }
-      found.get_or_insert(starts, []).push(Origin { symbol: u8(symbol), parent })
+    invariant every set: NodeSet { seen.has(set) == ((old seen).has(set) or found.has(set)) }
+    invariant every set, origins in found { @are_origins(origins, set, level) }
+    invariant every done in 0..parent { @is_explored(level[done].key, seen) }
+
+    spec before = seen
+    sets = @starts_by_symbol(entry.key)
+    for symbol, starts in sets {
+      invariant every set: NodeSet { seen.has(set) == ((old seen).has(set) or found.has(set)) }
+      invariant every set, origins in found { @are_origins(origins, set, level) }
+      invariant (every set in before { seen.has(set) })
+        and every done in 0..symbol { seen.has(sets[done]) }
+
+      origin = Origin { symbol: u8(symbol), parent }
+      if seen.add(starts) {
+        found[starts] = [origin]
+      } else if edit found.get(starts) is some(origins) {
+        origins.push(origin)
+      }
+    }
+
+    prove every symbol in 0..@symbols {
+      any earlier in seen { @precedes(earlier, symbol, entry.key) }
+    } by {
+      prove seen.has(sets[symbol]) and @precedes(sets[symbol], symbol, entry.key)
     }
   }
 
@@ -59,9 +134,17 @@ fn Rule.next_level(self, level: Level, seen: Set<NodeSet>, edit meter: Meter) ->
 
 // Returns, for each symbol, the nodes from which a link with that label leads into `later`.
 fn Rule.starts_by_symbol(self, later: NodeSet) -> List<NodeSet> {
+  claim result.size == @symbols and every symbol, set in result { @precedes(set, symbol, later) }
+
   var sets = List.filled(@symbols, NodeSet.new(@links.size))
   for node, links in @links {
-    for link in links { sets[link.label].add_if(node, later.has(link.to)) }
+    invariant @are_filled_up_to(sets, later, node, 0)
+
+    for at, link in links {
+      invariant @are_filled_up_to(sets, later, node, at)
+
+      sets[link.label].add_if(node, later.has(link.to))
+    }
   }
 
   sets
@@ -70,23 +153,54 @@ fn Rule.starts_by_symbol(self, later: NodeSet) -> List<NodeSet> {
 // A pattern's first cells, and where in its level the starts of the rest are.
 data Trail { cells: Row, at: Size }
 
-// Returns the patterns that lead to one set of the last level. Every trail goes all the way back,
-// so no more than `limit` are needed at any level.
-fn trace_back(levels: [Level], from: Size, limit: Limit, edit meter: Meter) -> List<Row>
+// Returns the patterns that lead to the empty set, which is at `from` in the last level. Every
+// trail goes all the way back, so no more than `limit` are needed at any level.
+fn Rule.trace_back(self, levels: [Level], from: Size, limit: Limit, edit meter: Meter) -> List<Row>
     fails OutOfBudget {
+  spec last = levels.size - 1
+  proved require @are_levels(levels),
+    from < levels[last].size,
+    not @has_a_node(levels[last][from].key)
+  claim if succeeds { 1 <= result.size <= limit }
+  claim if succeeds {
+    every pattern in result {
+      pattern.size == last and are_digits(pattern, @symbols) and @has_no_predecessor(pattern, :open)
+    }
+  }
+
   var trails: List<Trail> = [Trail { cells: [], at: from }]
   for depth in reverse 1..levels.size {
+    invariant 1 <= trails.size <= limit
+      and every trail in trails { @is_trail(trail, levels, depth - 1) }
+
     var longer = List<Trail>()
-    for trail in trails {
-      for origin in levels[depth][trail.at].value {
+    for done, trail in trails {
+      invariant min(done, 1) <= longer.size <= limit
+        and every each in longer { @is_trail(each, levels, depth - 1) }
+
+      entry = levels[depth][trail.at]
+      for tried, origin in entry.value {
+        invariant min(tried, 1) <= longer.size <= limit
+          and every each in longer { @is_trail(each, levels, depth - 1) }
+
         if longer.size == limit { break }
 
         meter.spend(levels.size)
+        proof @trail_extends(
+          trail.cells,
+          entry.key,
+          origin.symbol,
+          levels[depth - 1][origin.parent].key,
+        )
         longer.push(Trail { cells: trail.cells + [origin.symbol], at: origin.parent })
       }
     }
 
     trails = longer
+  }
+
+  prove every trail in trails { @has_no_predecessor(trail.cells, :open) } by {
+    @whole_trail_is_unreachable(trail.cells, levels[0][trail.at].key)
   }
 
   trails.map(trail => trail.cells)

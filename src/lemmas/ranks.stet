@@ -115,6 +115,16 @@ proof fn Rule.position_is_in_range(self, row: [u8], target: [u8], edges: Edges) 
   }
 }
 
+proof fn Rule.zero_means_none(self, target: [u8], edges: Edges) {
+  claim if @predecessor_count(target, edges) == 0 { @has_no_predecessor(target, edges) }
+
+  prove every row: Row {
+    if @leads_to(row, target, edges) { @predecessor_count(target, edges) > 0 }
+  } by {
+    @position_is_in_range(row, target, edges)
+  }
+}
+
 proof fn Rule.positions_differ(self, a: [u8], b: [u8], target: [u8], edges: Edges) {
   require @leads_to(a, target, edges), @leads_to(b, target, edges)
   claim a == b or @position(a, target, edges) != @position(b, target, edges)
