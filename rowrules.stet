@@ -2,8 +2,8 @@
 
 pub module
 
-part src/rule, src/edges, src/overlap, src/count, src/predecessors, src/unreachable
-part src/lemmas/walks, src/lemmas/strips, src/lemmas/ranks, src/lemmas/starts
+part src/rule, src/edges, src/overlap, src/count, src/predecessors, src/unreachable, src/rings
+part src/lemmas/walks, src/lemmas/strips, src/lemmas/ranks, src/lemmas/starts, src/lemmas/shifts
 
 import big
 import ./src/budget as budgets { Meter }

@@ -87,7 +87,12 @@ pub fn Rule.step(self, row: [u8], edges: Edges) -> Row fails BadRow {
   strip = @pad(row, edges)
   if strip.size < @width { fail :too_short }
 
-  List.filled_by(strip.size - @width + 1, at => @table[number_of(strip[at..at + @width], @symbols)])
+  List.filled_by(strip.size - @width + 1, at => @next_symbol(strip, at))
+}
+
+// Looks up the window that starts at `at`.
+fn Rule.next_symbol(self, strip: [u8], at: Size) -> u8 {
+  @table[number_of(strip[at..at + @width], @symbols)]
 }
 
 // Whether `row` steps to `target`. This is what the claims mean by a predecessor.

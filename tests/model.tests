@@ -88,3 +88,13 @@ pub fn shortest_unreachable(rule: Rule, up_to: Int) -> List<Row> {
 
   []
 }
+
+// Moves every cell to the right.
+pub fn turned(ring: [u8], shift: Int) -> Row {
+  cut = ring.size - shift.floor_mod(ring.size)
+  ring[cut..] + ring[..cut]
+}
+
+pub fn shifting_rings(rule: Rule, size: Int, shift: Int) -> List<Row> {
+  all_rows(rule.symbols, size).filter(ring => step(rule, ring, :ring) == turned(ring, shift))
+}

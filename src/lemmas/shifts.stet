@@ -1,0 +1,49 @@
+// Shows that a ring shifts if each of its windows copies the right cell.
+
+part of rowrules
+
+// Whether each window gives the cell that's `source` places round the ring from its own start.
+spec fn Rule.copies(self, ring: [u8], source: Int) -> Bool {
+  @accepts(ring, :ring) and every at in 0..ring.size {
+    @table.get(value(@strip(ring, :ring)[at..at + @width], @symbols))
+      == ring[(at + source - @left).floor_mod(ring.size)]
+  }
+}
+
+proof fn Rule.copying_shifts(self, ring: [u8], shift: Int, source: Int) {
+  require @copies(ring, source), source == (@left - shift.floor_mod(ring.size)).floor_mod(ring.size)
+  claim @shifts(ring, shift)
+
+  size = ring.size
+  turns = shift.floor_div(size) - (@left - shift.floor_mod(size)).floor_div(size)
+  prove source - @left == turns * size - shift
+  prove every at in 0..size {
+    (at + source - @left).floor_mod(size) == (at - shift).floor_mod(size)
+  } by {
+    full_turns(at - shift, turns, size)
+  }
+}
+
+proof fn full_turns(at: Int, turns: Int, size: Int) {
+  require size > 0
+  claim (at + turns * size).floor_mod(size) == at.floor_mod(size)
+}
+
+proof fn Rule.unmarked_copies(self, marker: Rule, ring: [u8], blank: [u8], source: Size) {
+  require marker.symbols == @symbols, marker.width == @width, marker.left == @left, source < @width
+  require every window in 0..@table.size {
+    if marker.table[window] == 0 { @table[window] == digits(window, @symbols, @width)[source] }
+  }
+
+  require marker.leads_to(ring, blank, :ring), every cell in blank { cell == 0 }
+  claim ring.size == blank.size and @copies(ring, source)
+
+  strip = @strip(ring, :ring)
+  prove marker.strip(ring, :ring) == strip
+  prove every at in 0..ring.size {
+    @table.get(value(strip[at..at + @width], @symbols)) == strip[at + source]
+  } by {
+    numbering.digits_of_value(strip[at..at + @width], @symbols)
+    prove marker.table.get(value(strip[at..at + @width], @symbols)) == blank[at]
+  }
+}

@@ -1,0 +1,159 @@
+// Finds the rings that a step leaves as they were, or merely turns.
+
+part of rowrules
+
+// Returns the rings of `size` cells that a step leaves unchanged, as `shifting_rings` does.
+pub fn Rule.still_rings(
+  self,
+  size: Size,
+  limit: Limit = no_limit,
+  budget: Size = default_budget,
+) -> List<Row> fails BadRow | OutOfBudget {
+  claim if succeeds {
+    every ring in result { ring.size == size and @leads_to(ring, ring, :ring) }
+  }
+
+  @shifting_rings(size, 0, limit, budget)
+}
+
+// Returns the rings of `size` cells that a step moves `shift` cells to the right, or to the left if
+// that's negative. They're in dictionary order, and each rotation of a ring counts as another.
+pub fn Rule.shifting_rings(
+  self,
+  size: Size,
+  shift: Int,
+  limit: Limit = no_limit,
+  budget: Size = default_budget,
+) -> List<Row> fails BadRow | OutOfBudget {
+  claim if succeeds {
+    every ring in result { ring.size == size and @shifts(ring, shift) }
+  }
+
+  if size == 0 { fail BadRow.too_short }
+
+  var meter = Meter.new(budget)
+  @list_rings(size, shift, limit, edit meter)
+}
+
+// Whether a step moves each of a ring's cells `shift` places to the right.
+pub spec fn Rule.shifts(self, ring: [u8], shift: Int) -> Bool {
+  @leads_to(ring, turned(ring, shift), :ring)
+}
+
+spec fn turned(ring: [u8], shift: Int) -> [u8] {
+  if ring.size == 0 { return [] }
+  range_list(0, ring.size).map(at => ring[(at - shift).floor_mod(ring.size)])
+}
+
+fn Rule.list_rings(self, size: Size, shift: Int, limit: Limit, edit meter: Meter) -> List<Row>
+    fails OutOfBudget {
+  require size > 0
+  claim if succeeds {
+    every ring in result { ring.size == size and @shifts(ring, shift) }
+  }
+
+  // Each window has to give a copy of the cell that's this far round the ring from its own start.
+  source = (@left - shift.floor_mod(size)).floor_mod(size)
+  var rings = if source < @width {
+    @rings_copying_inside(size, source, limit, edit meter)
+  } else {
+    @rings_copying_outside(size, source, limit, edit meter)
+  }
+
+  prove every ring in rings { @shifts(ring, shift) } by { @copying_shifts(ring, shift, source) }
+  rings.sort()
+  rings
+}
+
+// If the source is in the window, each window either copies it or doesn't. So the rings are the
+// predecessors of a blank ring, under a rule that marks the windows that don't.
+fn Rule.rings_copying_inside(
+  self,
+  size: Size,
+  source: Size,
+  limit: Limit,
+  edit meter: Meter,
+) -> List<Row> fails OutOfBudget {
+  require size > 0, source < @width
+  claim if succeeds {
+    every ring in result { ring.size == size and @copies(ring, source) }
+  }
+
+  meter.spend(@width, times: @table.size)
+  marks = List.filled_by(@table.size, window => {
+    u8(if @table[window] == digits_of(window, @symbols, @width)[source] { 0 } else { 1 })
+  })
+
+  marker = Rule {
+    symbols: @symbols,
+    width: @width,
+    left: @left,
+    links: link_windows(@symbols, marks),
+    table: marks,
+  }
+
+  meter.spend(size)
+  blank = List.filled(size, u8(0))
+  rings = marker.list_predecessors(blank, :ring, limit, edit meter)
+  prove every ring in rings { ring.size == size and @copies(ring, source) } by {
+    @unmarked_copies(marker, ring, blank, source)
+  }
+
+  rings
+}
+
+// If the source is outside the window, each window decides a cell further round. So the cells
+// between the two, going the shorter way, decide the whole ring, and only those have to be guessed.
+fn Rule.rings_copying_outside(
+  self,
+  size: Size,
+  source: Size,
+  limit: Limit,
+  edit meter: Meter,
+) -> List<Row> fails OutOfBudget {
+  require @width <= source < size
+  claim if succeeds {
+    every ring in result { ring.size == size and @copies(ring, source) }
+  }
+
+  var rings = List<Row>(), guess: Size = 0
+  while rings.size < limit {
+    meter.spend(@width, times: size)
+    ring = @grow_ring(guess, size, source) else break
+    if @does_copy(ring, source) { rings.push(ring) }
+    guess += 1
+  }
+
+  rings
+}
+
+// Returns the only ring that could follow from a guess, or none if there aren't that many guesses.
+fn Rule.grow_ring(self, guess: Size, size: Size, source: Size) -> Row? {
+  behind = size - source
+  guessed = min(source, behind + @width - 1)
+  if @symbols.checked_pow(guessed) is some(guesses) and guess >= guesses { return none }
+
+  seed = digits_of(guess, @symbols, guessed)
+  unknown = List.filled(size - guessed, u8(0))
+  if guessed == source {
+    var ring = seed + unknown
+    for at in 0..size - guessed { ring[at + source] = @next_symbol(ring, at) }
+    ring
+  } else {
+    var ring = unknown + seed
+    for at in reverse 0..size - guessed { ring[at] = @next_symbol(ring, at + behind) }
+    ring
+  }
+}
+
+fn Rule.does_copy(self, ring: [u8], source: Size) -> Bool {
+  require ring.size > 0, ring.all(cell => cell < @symbols)
+  claim result == @copies(ring, source)
+
+  strip = @pad(ring, :ring)
+  for at in 0..ring.size {
+    if @next_symbol(strip, at) != ring[(at + source - @left).floor_mod(ring.size)] { return false }
+  }
+
+  true
+}
