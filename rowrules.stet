@@ -2,7 +2,8 @@
 
 pub module
 
-part src/rule, src/edges, src/overlap, src/count, src/predecessors, src/unreachable, src/rings
+part src/rule, src/edges, src/overlap
+part src/count, src/predecessors, src/unreachable, src/rings, src/catalog
 part src/lemmas/walks, src/lemmas/strips, src/lemmas/ranks, src/lemmas/starts, src/lemmas/shifts
 
 import big

@@ -1,7 +1,7 @@
 // A slow, plain version of the package, written from SPEC.md. It has no graph, and uses nothing of
 // a Rule but its fields.
 import random
-import rowrules { Edges, OutOfBudget, Row, Rule }
+import rowrules { Edges, OutOfBudget, Row, Rule, SteadyRing }
 
 // What a generated test draws in order to make a rule.
 pub data Sketch { symbols: FewSymbols, width: ShortWidth, seed: u64 }
@@ -97,4 +97,19 @@ pub fn turned(ring: [u8], shift: Int) -> Row {
 
 pub fn shifting_rings(rule: Rule, size: Int, shift: Int) -> List<Row> {
   all_rows(rule.symbols, size).filter(ring => step(rule, ring, :ring) == turned(ring, shift))
+}
+
+pub fn steady_rings(rule: Rule, size: Int) -> List<SteadyRing> {
+  shifts =
+    List.filled_by(2 * size + 1, at => at - size).sorted_by(shift => (shift.abs(), shift < 0))
+  rings = all_rows(rule.symbols, size).filter_map(cells => {
+    next = step(rule, cells, :ring)
+    shift = try shifts.first_where(move => turned(cells, move) == next)
+    if shifts.any(move => turned(cells, move) < cells) { return none }
+
+    period = try shifts.first_where(move => move > 0 and turned(cells, move) == cells)
+    SteadyRing { cells, shift, period }
+  })
+
+  rings.sorted_by(ring => (ring.shift.abs(), ring.shift < 0))
 }
