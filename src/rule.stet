@@ -72,6 +72,25 @@ pub fn Rule.new(symbols: Int, width: Int, table: [u8], left: Int? = none) -> Rul
   Rule { symbols: base, width, left: cells_on_left, table, links: link_windows(base, table) }
 }
 
+// Makes a rule by asking `next` for each window's symbol. The budget stops a wide window from
+// making a table that fills memory.
+pub fn Rule.from_function(
+  symbols: Int,
+  width: Int,
+  next: fn([u8]) -> u8,
+  left: Int? = none,
+  budget: Size = default_budget,
+) -> Rule fails BadRule | OutOfBudget {
+  base = SymbolCount.of(symbols) else fail BadRule.symbol_count(symbols)
+  if width < 1 { fail BadRule.width(width) }
+
+  windows = symbols.checked_pow(width) else fail OutOfBudget { budget }
+  if windows > budget / width { fail OutOfBudget { budget } }
+
+  table = List.filled_by(windows, window => next(digits_of(window, base, width)))
+  Rule.new(symbols, width, table, left)
+}
+
 // Returns the rule of two symbols and three cells that has this Wolfram number, such as 30 or 110.
 pub fn Rule.elementary(number: u8) -> Rule {
   table = List.filled_by(8, window => (number >> window) & 1)

@@ -1,4 +1,4 @@
-import rowrules { Rule }
+import rowrules { BadRule, OutOfBudget, Rule }
 import ./model { Sketch }
 
 test "a Wolfram number's lowest bit is for the window 000" {
@@ -47,4 +47,17 @@ test "a row that the rule can't step is refused" {
   expect rule.step([0, 1], :open) fails :too_short
   expect rule.step([0, 1, 2], :ring) fails :unknown_symbol_at(2)
   expect rule.step([0, 1, 1], :border(2)) fails :unknown_border
+}
+
+test "a rule can be given as a function of its window" {
+  expect Rule.from_function(2, 3, cells => cells[0] ^ (cells[1] | cells[2])) == Rule.elementary(30)
+  expect Rule.from_function(3, 2, cells => cells[0], left: 1)
+    == Rule.new(3, 2, [0, 0, 0, 1, 1, 1, 2, 2, 2], left: 1)
+}
+
+test "a function that makes no rule, or too large a one, is refused" {
+  expect Rule.from_function(0, 3, _ => 0) fails BadRule.symbol_count(0)
+  expect Rule.from_function(2, 0, _ => 0) fails BadRule.width(0)
+  expect Rule.from_function(2, 3, _ => 2) fails BadRule.table_entry(0)
+  expect Rule.from_function(2, each(40, 62, Int.max_value()), _ => 0) fails OutOfBudget { .. }
 }
