@@ -2,7 +2,7 @@
 
 pub module
 
-part src/rule, src/edges, src/overlap
+part src/rule, src/edges, src/text, src/overlap
 part src/count, src/predecessors, src/unreachable, src/rings, src/catalog
 part src/lemmas/walks, src/lemmas/strips, src/lemmas/ranks, src/lemmas/starts, src/lemmas/shifts
 

@@ -48,7 +48,7 @@ BadRow is Shown {
   fn text(self) -> Text {
     match self {
       :too_short => "the row has too few cells"
-      :unknown_symbol_at(at) => "cell {at} isn't one of the rule's symbols"
+      :unknown_symbol_at(at) => "cell {at} has an unknown symbol"
       :unknown_border => "the border isn't one of the rule's symbols"
     }
   }
