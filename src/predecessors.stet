@@ -14,6 +14,7 @@ pub fn Rule.predecessors(
   limit: Limit = no_limit,
   budget: Size = default_budget,
 ) -> List<Row> fails BadRow | OutOfBudget {
+  claim (fails BadRow) == not @accepts(target, edges)
   claim if succeeds {
     every row in result { @leads_to(row, target, edges) }
   }

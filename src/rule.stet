@@ -100,6 +100,7 @@ pub fn Rule.elementary(number: u8) -> Rule {
 // Returns the next row. It's as long as this one, except that with open edges it only has the cells
 // whose whole window is known, which is `width - 1` fewer.
 pub fn Rule.step(self, row: [u8], edges: Edges) -> Row fails BadRow {
+  claim succeeds == (@accepts(row, edges) and (edges is not :open or row.size >= @width))
   claim if succeeds { @leads_to(row, result, edges) }
 
   @check_row(row, edges)
