@@ -13,3 +13,10 @@
 4. No unreachable pattern is shorter than those called shortest, and I'm told that there are none only when every pattern can arise.
 5. A ring that's said to stay still, or to shift by some amount, does just that.
 6. A search that runs out of budget says so, and gives me no answer, not even part of one.
+
+## Other rules
+- A ring can be shorter than the window, which then goes round it more than once.
+- With open edges, `step` refuses a row that's shorter than the window, since the next row would have no cells.
+- A shift can be any number, and whole turns of the ring make no difference. So a ring that's all one symbol and stays still is listed for every shift.
+- Counting has no budget, and always runs to the end.
+- The default alphabet is 0 to 9 and then a to z, so a rule with more than 36 symbols needs its own.

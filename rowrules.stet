@@ -1,4 +1,11 @@
-// Finds out what a small one-dimensional cellular rule can produce.
+// Finds out what a small one-dimensional cellular rule can produce: the rows that lead to a target,
+// the rings that stay still or merely shift, and the shortest patterns that can never arise.
+//
+//     rule = Rule.elementary(110)
+//     rows = rule.predecessors(parse_row("011111"), :ring)
+//     patterns = rule.shortest_unreachable()
+//
+// A search that needs more than its budget fails with OutOfBudget.
 
 pub module
 
