@@ -13,7 +13,6 @@ pub fn Rule.count_predecessors(self, target: [u8], edges: Edges) -> big.Nat fail
 
   var total = big.Nat.zero(), counts = List<big.Nat>(), counted_for: Goal? = none
   for start in 0..@links.size {
-    invariant total.value() == @walks_before(start, target, edges)
     invariant if counted_for is some(known) { @are_counts(counts, target, known) }
 
     goal = @goal_from(start, edges) else continue

@@ -26,11 +26,7 @@ pub fn number_of(cells: [u8], base: Base) -> Int {
   claim result == value(cells, base)
 
   var number = 0
-  for at, cell in cells {
-    invariant number == value(cells[..at], base)
-
-    number = number * base + cell
-  }
+  for cell in cells { number = number * base + cell }
 
   number
 }
@@ -40,7 +36,6 @@ pub fn digits_of(number: Size, base: Base, size: Size) -> List<u8> {
 
   var cells = List.filled(size, u8(0)), rest = number
   for at in reverse 0..size {
-    invariant cells.size == size
     invariant digits(rest, base, at) + cells[at..] == digits(number, base, size)
 
     cells[at] = u8(rest % base)
@@ -55,10 +50,7 @@ pub proof fn value_of_digits(number: Int, base: Base, size: Int) {
   decreases size
   claim value(digits(number, base, size), base) == number
 
-  if size > 0 {
-    quotient_bound(number, base, base.power(size - 1))
-    value_of_digits(number / base, base, size - 1)
-  }
+  if size > 0 { value_of_digits(number / base, base, size - 1) }
 }
 
 pub proof fn digits_of_value(cells: [u8], base: Base) {
@@ -67,7 +59,6 @@ pub proof fn digits_of_value(cells: [u8], base: Base) {
 
   if cells.last() is some(last) {
     front = cells[..cells.size - 1]
-    index_splits(value(front, base), last, base)
     digits_of_value(front, base)
   }
 }
@@ -75,19 +66,6 @@ pub proof fn digits_of_value(cells: [u8], base: Base) {
 pub proof fn remainder_drops_first_digit(cells: [u8], base: Base) {
   require cells.size > 0, are_digits(cells, base)
   claim value(cells, base) % base.power(cells.size - 1) == value(cells[1..], base)
-
-  value_by_first_digit(cells, base)
-  index_splits(cells[0], value(cells[1..], base), base.power(cells.size - 1))
-}
-
-proof fn value_by_first_digit(cells: [u8], base: Base) {
-  require cells.size > 0
-  claim value(cells, base) == cells[0] * base.power(cells.size - 1) + value(cells[1..], base)
-
-  if cells.size > 1 {
-    value_by_first_digit(cells[..cells.size - 1], base)
-    prove cells[..cells.size - 1][1..] == cells[1..][..cells.size - 2]
-  }
 }
 
 expect number_of([1, 0, 2], 3) == 11

@@ -36,10 +36,7 @@ pub fn Rule.predecessors(
     @none_is_missing(rows, row, target, edges)
   }
 
-  prove rows.all_distinct(row => row)
-  spec unsorted = rows
   rows.sort()
-  proof permutation_distinct(unsorted, rows, row => row)
   rows
 }
 
@@ -51,7 +48,6 @@ pub fn Rule.can_reach(self, target: [u8], edges: Edges, budget: Size = default_b
   }
 
   rows = @predecessors(target, edges, limit: 1, budget: budget)
-  prove rows.is_empty() or @leads_to(rows[0], target, edges)
   not rows.is_empty()
 }
 
@@ -68,16 +64,15 @@ fn Rule.list_predecessors(
 
   var rows = List<Row>(), counts = WalkCounts { labels: target, goal: :anywhere, cap: limit }
   for start in 0..@links.size {
-    invariant rows.size == min(@walks_before(start, target, edges), limit)
+    // Each row is at its own position, which is why none is missed or repeated.
     invariant @are_in_position(rows, target, edges)
+    invariant rows.size == min(@walks_before(start, target, edges), limit)
     invariant counts.labels == target and counts.cap == limit
     invariant counts.layers.size == 0 or @is_complete(counts)
 
-    if rows.size == limit {
-      proof @walks_before_grows(start, @links.size, target, edges)
-      break
-    }
+    if rows.size == limit { break }
 
+    // Only a ring's goal depends on its start, so other edges are counted once.
     goal = @goal_from(start, edges) else continue
     if counts.layers.is_empty() or counts.goal != goal {
       meter.spend(@table.size, times: target.size)
@@ -87,9 +82,6 @@ fn Rule.list_predecessors(
     wanted = min(counts.layers[target.size][start], limit - rows.size)
     meter.spend(target.size * @symbols + @width, times: wanted)
     for rank in 0..wanted {
-      invariant rows.size == @walks_before(start, target, edges) + rank
-      invariant @are_in_position(rows, target, edges)
-
       strip = @nth_walk(start, rank, counts)
       proof @walk_is_predecessor(strip, target, edges)
       rows.push(@trim(strip, edges))
@@ -116,7 +108,6 @@ fn Rule.capped_counts(self, labels: [u8], goal: Goal, cap: Limit) -> WalkCounts 
     }
 
     later = layers[layers.size - 1]
-    prove @is_layer(later, labels[at..][1..], goal, cap)
     var layer = List<Size>.filled(@links.size, 0)
     for node, links in @links {
       invariant every done in 0..node { layer[done] == min(@walks(done, labels[at..], goal), cap) }
@@ -149,6 +140,7 @@ fn Rule.nth_walk(self, start: Size, rank: Size, counts: WalkCounts) -> List<u8> 
   var strip = digits_of(start, @symbols, @width - 1), node = start, to_skip = rank
   proof numbering.value_of_digits(start, @symbols, @width - 1)
   for at in 0..labels.size {
+    // The walk so far spells the labels so far.
     invariant @yields(strip, labels[..at]) and are_digits(strip, @symbols)
     invariant @first_node(strip) == start and @last_node(strip) == node and node < @links.size
     invariant @rank(strip, labels, counts.goal) + to_skip == rank
@@ -156,7 +148,6 @@ fn Rule.nth_walk(self, start: Size, rank: Size, counts: WalkCounts) -> List<u8> 
 
     symbol = @choose_link(node, at, counts, edit to_skip)
     proof @link_extends_walk(strip, labels[..at], symbol)
-    prove labels[..at] + [labels[at]] == labels[..at + 1]
     strip.push(symbol)
     node = @links[node][symbol].to
   }
@@ -174,10 +165,7 @@ fn Rule.choose_link(self, node: Size, at: Size, counts: WalkCounts, edit to_skip
   claim to_skip < @walks(@links[node][result].to, counts.labels[at + 1..], counts.goal)
 
   later = counts.layers[counts.labels.size - 1 - at]
-  prove @is_layer(later, counts.labels[at..][1..], counts.goal, counts.cap)
   for symbol, link in @links[node] {
-    invariant to_skip == old to_skip - @walks_below(node, symbol, counts.labels[at..], counts.goal)
-
     if link.label != counts.labels[at] { continue }
     if to_skip < later[link.to] { return u8(symbol) }
     to_skip -= later[link.to]

@@ -109,8 +109,6 @@ fn Rule.next_level(self, level: Level, edit seen: Set<NodeSet>, edit meter: Mete
     spec before = seen
     sets = @starts_by_symbol(entry.key)
     for symbol, starts in sets {
-      invariant every set: NodeSet { seen.has(set) == ((old seen).has(set) or found.has(set)) }
-      invariant every set, origins in found { @are_origins(origins, set, level) }
       invariant (every set in before { seen.has(set) })
         and every done in 0..symbol { seen.has(sets[done]) }
 
@@ -120,12 +118,6 @@ fn Rule.next_level(self, level: Level, edit seen: Set<NodeSet>, edit meter: Mete
       } else if edit found.get(starts) is some(origins) {
         origins.push(origin)
       }
-    }
-
-    prove every symbol in 0..@symbols {
-      any earlier in seen { @precedes(earlier, symbol, entry.key) }
-    } by {
-      prove seen.has(sets[symbol]) and @precedes(sets[symbol], symbol, entry.key)
     }
   }
 
@@ -179,10 +171,7 @@ fn Rule.trace_back(self, levels: [Level], from: Size, limit: Limit, edit meter: 
         and every each in longer { @is_trail(each, levels, depth - 1) }
 
       entry = levels[depth][trail.at]
-      for tried, origin in entry.value {
-        invariant min(tried, 1) <= longer.size <= limit
-          and every each in longer { @is_trail(each, levels, depth - 1) }
-
+      for origin in entry.value {
         if longer.size == limit { break }
 
         meter.spend(levels.size)

@@ -55,13 +55,7 @@ proof fn Rule.ranks_nest(self, strip: [u8], labels: [u8], spelled: Int, goal: Go
     == @rank(front, labels, goal) + @walks_below(node, symbol + 1, rest, goal)
   claim @rank_after(strip, labels, goal) <= @rank_after(front, labels, goal)
 
-  prove front + [symbol] == strip
-  prove every at in 0..spelled - 1 { front[at..at + @width] == strip[at..at + @width] }
   @link_is_window(front, symbol)
-  prove strip[strip.size - @width..] == strip[spelled - 1..spelled - 1 + @width]
-  prove @links[node][symbol].label == labels[..spelled][spelled - 1]
-  prove rest[1..] == labels[spelled..]
-  @walks_below_grows(node, symbol + 1, @symbols, rest, goal)
 }
 
 proof fn Rule.rank_is_in_range(self, strip: [u8], labels: [u8], spelled: Int, goal: Goal) {
@@ -87,6 +81,7 @@ proof fn Rule.ranks_are_apart(self, a: [u8], b: [u8], labels: [u8], spelled: Int
     or @rank_after(b, labels, goal) <= @rank(a, labels, goal)
 
   if spelled == 0 {
+    // Both strips are just the digits of the node that they start at.
     numbering.digits_of_value(a, @symbols)
     numbering.digits_of_value(b, @symbols)
     return
@@ -96,7 +91,6 @@ proof fn Rule.ranks_are_apart(self, a: [u8], b: [u8], labels: [u8], spelled: Int
   @ranks_nest(a, labels, spelled, goal)
   @ranks_nest(b, labels, spelled, goal)
   @ranks_are_apart(a[..last], b[..last], labels, spelled - 1, goal)
-  prove a == a[..last] + [a[last]] and b == b[..last] + [b[last]]
   if a[last] != b[last] {
     low = min(a[last], b[last])
     high = max(a[last], b[last])

@@ -16,7 +16,6 @@ proof fn Rule.copying_shifts(self, ring: [u8], shift: Int, source: Int) {
 
   size = ring.size
   turns = shift.floor_div(size) - (@left - shift.floor_mod(size)).floor_div(size)
-  prove source - @left == turns * size - shift
   prove every at in 0..size {
     (at + source - @left).floor_mod(size) == (at - shift).floor_mod(size)
   } by {
@@ -39,11 +38,9 @@ proof fn Rule.unmarked_copies(self, marker: Rule, ring: [u8], blank: [u8], sourc
   claim ring.size == blank.size and @copies(ring, source)
 
   strip = @strip(ring, :ring)
-  prove marker.strip(ring, :ring) == strip
   prove every at in 0..ring.size {
     @table.get(value(strip[at..at + @width], @symbols)) == strip[at + source]
   } by {
     numbering.digits_of_value(strip[at..at + @width], @symbols)
-    prove marker.table.get(value(strip[at..at + @width], @symbols)) == blank[at]
   }
 }

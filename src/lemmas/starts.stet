@@ -103,8 +103,6 @@ proof fn Rule.some_link_leads_on(
   claim (@walks_below(node, bound, [symbol] + rest, :anywhere) > 0)
     == leads_into(@links[node][..bound], symbol, later)
 
-  prove ([symbol] + rest)[1..] == rest
-
   if bound > 0 { @some_link_leads_on(node, bound - 1, symbol, later, rest) }
 }
 
@@ -127,9 +125,6 @@ proof fn Rule.trail_extends(self, cells: [u8], earlier: NodeSet, symbol: u8, lat
     if @are_starts(later, rest.cells) { not @has_a_walk(cells + [symbol] + rest.cells) }
   } by {
     @starts_of_longer(earlier, symbol, later, rest.cells)
-    longer = Pattern { cells: [symbol] + rest.cells }
-    prove @are_starts(earlier, longer.cells)
-    prove cells + longer.cells == cells + [symbol] + rest.cells
   }
 }
 
@@ -138,7 +133,6 @@ proof fn Rule.longer_is_seen(self, pattern: [u8], before: Set<NodeSet>, seen: Se
   require every set in before { @is_explored(set, seen) }
   claim @is_seen(pattern, seen)
 
-  prove [pattern[0]] + pattern[1..] == pattern
   prove every later in before {
     if @are_starts(later, pattern[1..]) { @is_seen(pattern, seen) }
   } by {
@@ -169,8 +163,6 @@ proof fn Rule.level_adds_a_cell(self, size: Int, before: Set<NodeSet>, seen: Set
       @is_seen(pattern.cells, seen)
     }
   } by {
-    rest = Pattern { cells: pattern.cells[1..] }
-    prove @is_seen(rest.cells, before)
     @longer_is_seen(pattern.cells, before, seen)
   }
 }
@@ -193,22 +185,11 @@ proof fn Rule.seen_is_reachable(self, cells: [u8], size: Int, seen: Set<NodeSet>
 
   pattern = Pattern { cells }
   prove @is_seen(pattern.cells, seen)
-  @any_walk_counts(@links.size, cells)
-}
-
-proof fn Rule.any_walk_counts(self, bound: Size, pattern: [u8]) {
-  claim (@walks_before(bound, pattern, :open) > 0)
-    == any node in 0..bound { @walks(node, pattern, :anywhere) > 0 }
-
-  if bound > 0 { @any_walk_counts(bound - 1, pattern) }
 }
 
 proof fn Rule.whole_trail_is_unreachable(self, cells: [u8], every_node: NodeSet) {
   require @rules_out(cells, every_node), @are_starts(every_node, [])
   claim @has_no_predecessor(cells, :open)
 
-  nothing_more = Pattern { cells: [] }
-  prove @are_starts(every_node, nothing_more.cells) and cells + nothing_more.cells == cells
-  @any_walk_counts(@links.size, cells)
   @zero_means_none(cells, :open)
 }

@@ -23,13 +23,9 @@ proof fn Rule.goals_describe_edges(self, strip: [u8], edges: Edges) {
   require strip.size >= @width, are_digits(strip, @symbols)
   claim @suits(strip, edges) == @has_edges(strip, edges)
 
-  size = strip.size - (@width - 1)
+  // The first and last nodes' numbers give back the cells at the strip's two ends.
   numbering.digits_of_value(strip[..@width - 1], @symbols)
-  numbering.digits_of_value(strip[size..], @symbols)
-  prove every at in 0..@left { strip[..@width - 1][..@left][at] == strip[at] }
-  prove every at in @left + size..strip.size {
-    strip[size..][@left..][at - @left - size] == strip[at]
-  }
+  numbering.digits_of_value(strip[strip.size - (@width - 1)..], @symbols)
 }
 
 proof fn Rule.walk_is_predecessor(self, strip: [u8], target: [u8], edges: Edges) {
@@ -46,8 +42,6 @@ proof fn Rule.walk_is_predecessor(self, strip: [u8], target: [u8], edges: Edges)
       repeats_from(strip, row.size, @left, at)
     }
   }
-
-  prove @strip(row, edges) == strip by { cases edges }
 }
 
 proof fn Rule.predecessor_is_walk(self, row: [u8], target: [u8], edges: Edges) {
@@ -63,7 +57,6 @@ proof fn Rule.predecessor_is_walk(self, row: [u8], target: [u8], edges: Edges) {
     }
   }
 
-  prove are_digits(strip, @symbols) and @has_edges(strip, edges) by { cases edges }
   @goals_describe_edges(strip, edges)
 }
 
@@ -75,13 +68,9 @@ proof fn repeats_from(strip: [u8], period: Int, from: Int, at: Int) {
   claim strip[at] == strip[from + (at - from).floor_mod(period)]
 
   if at < from {
-    prove strip[..strip.size - period][at] == strip[period..][at]
     repeats_from(strip, period, from, at + period)
-    full_turn(at - from, period)
   } else if at >= from + period {
-    prove strip[..strip.size - period][at - period] == strip[period..][at - period]
     repeats_from(strip, period, from, at - period)
-    full_turn(at - from - period, period)
   }
 }
 

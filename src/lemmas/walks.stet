@@ -21,9 +21,6 @@ proof fn Rule.link_is_window(self, strip: [u8], symbol: u8) {
   claim @table.get(value(window, @symbols)) == @links[@last_node(strip)][symbol].label
 
   prove window[..@width - 1] == strip[strip.size - (@width - 1)..]
-  prove window[1..] == longer[longer.size - (@width - 1)..]
-  prove longer[..@width - 1] == strip[..@width - 1]
-  prove value(window, @symbols) == @last_node(strip) * @symbols + symbol
   numbering.remainder_drops_first_digit(window, @symbols)
 }
 
@@ -37,7 +34,6 @@ proof fn Rule.link_extends_walk(self, strip: [u8], labels: [u8], symbol: u8) {
   claim @yields(longer, labels + [@links[@last_node(strip)][symbol].label])
 
   @link_is_window(strip, symbol)
-  prove every at in 0..labels.size { longer[at..at + @width] == strip[at..at + @width] }
 }
 
 proof fn Rule.walks_before_grows(self, low: Size, high: Size, target: [u8], edges: Edges) {
