@@ -27,6 +27,13 @@ test "every elementary rule's steady rings agree with the model" {
   }
 }
 
+test "rings that shift by five cells are listed too" {
+  rule = Rule.elementary(90)
+  rings = rule.steady_rings(14)
+  expect rings.size == 11
+  expect rings == model.steady_rings(rule, 14)
+}
+
 test "any budget gives all the steady rings or none" {
   model.expect_all_or_nothing(budget => Rule.elementary(30).steady_rings(7, budget))
 }

@@ -38,6 +38,12 @@ test "long still rings are found without trying every ring" {
   expect Rule.elementary(90).still_rings(3001).size == 1
 }
 
+test "a search that takes thousands of guesses lists every ring" {
+  // Rule 204 changes nothing, so a ring moves half way round only if its two halves are the same.
+  expect Rule.elementary(204).shifting_rings(28, 14)
+    == model.all_rows(2, 14).map(half => half + half)
+}
+
 test "any budget gives all the rings or none" {
   shift = each(0..7)
   model.expect_all_or_nothing(

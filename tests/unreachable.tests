@@ -24,6 +24,12 @@ test "any small rule's shortest unreachable patterns agree with the model" (sket
   expect_as_in_model(sketch.rule(), up_to: if sketch.symbols == 2 { 9 } else { 5 })
 }
 
+test "none of the shortest patterns is left out when they're long" {
+  rule = Rule.new(2, 4, rowrules.parse_row("1000010111101010"))
+  expect rule.shortest_unreachable().map(pattern => pattern.size) == [11, 11, 11]
+  expect_as_in_model(rule, up_to: 11)
+}
+
 // The model can only try patterns up to some size, so longer ones are checked by counting.
 fn expect_as_in_model(rule: Rule, up_to: Int) {
   patterns = rule.shortest_unreachable()
