@@ -9,8 +9,16 @@ pub fn Rule.still_rings(
   limit: Limit = no_limit,
   budget: Size = default_budget,
 ) -> List<Row> fails BadRow | OutOfBudget {
+  claim (fails BadRow) == (size == 0)
   claim if succeeds {
     every ring in result { ring.size == size and @leads_to(ring, ring, :ring) }
+  }
+
+  claim if succeeds { is_listing(result, limit) }
+  claim if succeeds and result.size < limit {
+    every ring: Row {
+      if ring.size == size and @leads_to(ring, ring, :ring) { result.has(ring) }
+    }
   }
 
   @shifting_rings(size, 0, limit, budget)
@@ -25,8 +33,16 @@ pub fn Rule.shifting_rings(
   limit: Limit = no_limit,
   budget: Size = default_budget,
 ) -> List<Row> fails BadRow | OutOfBudget {
+  claim (fails BadRow) == (size == 0)
   claim if succeeds {
     every ring in result { ring.size == size and @shifts(ring, shift) }
+  }
+
+  claim if succeeds { is_listing(result, limit) }
+  claim if succeeds and result.size < limit {
+    every ring: Row {
+      if ring.size == size and @shifts(ring, shift) { result.has(ring) }
+    }
   }
 
   if size == 0 { fail BadRow.too_short }
@@ -52,6 +68,13 @@ fn Rule.list_rings(self, size: Size, shift: Int, limit: Limit, edit meter: Meter
     every ring in result { ring.size == size and @shifts(ring, shift) }
   }
 
+  claim if succeeds { is_listing(result, limit) }
+  claim if succeeds and result.size < limit {
+    every ring: Row {
+      if ring.size == size and @shifts(ring, shift) { result.has(ring) }
+    }
+  }
+
   // Each window has to give a copy of the cell that's this far round the ring from its own start.
   source = (@left - shift.floor_mod(size)).floor_mod(size)
   var rings = if source < @width {
@@ -60,7 +83,12 @@ fn Rule.list_rings(self, size: Size, shift: Int, limit: Limit, edit meter: Meter
     @rings_copying_outside(size, source, limit, edit meter)
   }
 
-  prove every ring in rings { @shifts(ring, shift) } by { @copying_shifts(ring, shift, source) }
+  prove every ring: Row {
+    if ring.size == size { @shifts(ring, shift) == @copies(ring, source) }
+  } by {
+    @copying_is_shifting(ring, shift, source)
+  }
+
   rings.sort()
   rings
 }
@@ -75,9 +103,7 @@ fn Rule.rings_copying_inside(
   edit meter: Meter,
 ) -> List<Row> fails OutOfBudget {
   require size > 0, source < @width
-  claim if succeeds {
-    every ring in result { ring.size == size and @copies(ring, source) }
-  }
+  claim if succeeds { @are_the_copiers(result, size, source, limit) }
 
   meter.spend(@width, times: @table.size)
   marks = List.filled_by(@table.size, window => {
@@ -95,8 +121,16 @@ fn Rule.rings_copying_inside(
   meter.spend(size)
   blank = List.filled(size, u8(0))
   rings = marker.list_predecessors(blank, :ring, limit, edit meter)
-  prove every ring in rings { ring.size == size and @copies(ring, source) } by {
+  prove every ring: Row {
+    marker.leads_to(ring, blank, :ring) == (ring.size == size and @copies(ring, source))
+  } by {
     @unmarked_copies(marker, ring, blank, source)
+  }
+
+  prove every ring: Row {
+    if marker.leads_to(ring, blank, :ring) and rings.size < limit { rings.has(ring) }
+  } by {
+    marker.none_is_missing(rings, ring, blank, :ring)
   }
 
   rings
@@ -112,12 +146,22 @@ fn Rule.rings_copying_outside(
   edit meter: Meter,
 ) -> List<Row> fails OutOfBudget {
   require @width <= source < size
-  claim if succeeds {
-    every ring in result { ring.size == size and @copies(ring, source) }
-  }
+  claim if succeeds { @are_the_copiers(result, size, source, limit) }
 
   var rings = List<Row>(), guess: Size = 0
   while rings.size < limit {
+    // The rings so far are just those whose seeds have been guessed.
+    invariant rings.size <= limit and rings.all_distinct(ring => ring)
+    invariant every ring in rings {
+      ring.size == size and @copies(ring, source) and @guess_for(ring, source) < guess
+    }
+
+    invariant every ring: Row {
+      if ring.size == size and @copies(ring, source) and @guess_for(ring, source) < guess {
+        rings.has(ring)
+      }
+    }
+
     meter.spend(@width, times: size)
     ring = @grow_ring(guess, size, source) else break
     if @does_copy(ring, source) { rings.push(ring) }
@@ -129,19 +173,43 @@ fn Rule.rings_copying_outside(
 
 // Returns the only ring that could follow from a guess, or none if there aren't that many guesses.
 fn Rule.grow_ring(self, guess: Size, size: Size, source: Size) -> Row? {
+  proved require @width <= source < size
+  claim if result is some(grown) {
+    @is_grown(grown, size, source, 0, size) and @guess_for(grown, source) == guess
+  } else {
+    every ring: Row {
+      if ring.size == size and @copies(ring, source) { @guess_for(ring, source) < guess }
+    }
+  }
+
   behind = size - source
   guessed = min(source, behind + @width - 1)
   if @symbols.checked_pow(guessed) is some(guesses) and guess >= guesses { return none }
 
   seed = digits_of(guess, @symbols, guessed)
+  proof numbering.value_of_digits(guess, @symbols, guessed)
   unknown = List.filled(size - guessed, u8(0))
   if guessed == source {
     var ring = seed + unknown
-    for at in 0..size - guessed { ring[at + source] = @next_symbol(ring, at) }
+    proof @seed_is_grown(ring, source)
+    for at in 0..size - guessed {
+      invariant @is_grown(ring, size, source, 0, at + source) and @guess_for(ring, source) == guess
+
+      proof @grows_forward(ring, source, at)
+      ring[at + source] = @next_symbol(ring, at)
+    }
+
     ring
   } else {
     var ring = unknown + seed
-    for at in reverse 0..size - guessed { ring[at] = @next_symbol(ring, at + behind) }
+    proof @seed_is_grown(ring, source)
+    for at in reverse 0..size - guessed {
+      invariant @is_grown(ring, size, source, at, size) and @guess_for(ring, source) == guess
+
+      proof @grows_backward(ring, source, at)
+      ring[at] = @next_symbol(ring, at + behind)
+    }
+
     ring
   }
 }
