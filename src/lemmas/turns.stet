@@ -1,0 +1,46 @@
+// Facts about turning a ring.
+
+part of rowrules
+
+proof fn turns_add(ring: [u8], a: Int, b: Int) {
+  claim turned(turned(ring, a), b) == turned(ring, a + b)
+
+  size = ring.size
+  prove every at in 0..size {
+    ((at - b).floor_mod(size) - a).floor_mod(size) == (at - a - b).floor_mod(size)
+  } by {
+    full_turns(at - a - b, -((at - b).floor_div(size)), size)
+  }
+}
+
+// A turn to the left moves a ring's first cells to its end.
+proof fn turning_cuts(ring: [u8], cut: Int) {
+  require 0 <= cut <= ring.size
+  claim turned(ring, -cut) == ring[cut..] + ring[..cut]
+  claim turned(ring, ring.size - cut) == ring[cut..] + ring[..cut]
+}
+
+// If one turn leaves a ring as it was, then only what's left over from that matters in any other.
+proof fn turn_repeats(ring: [u8], period: Int, turn: Int) {
+  require period > 0, turned(ring, period) == ring
+  decreases if turn < 0 { period - turn } else { max(turn - period + 1, 0) }
+  claim turned(ring, turn) == turned(ring, turn.floor_mod(period))
+
+  if turn < 0 {
+    turns_add(ring, period, turn)
+    full_turn(turn, period)
+    if turn + period < 0 { turn_repeats(ring, period, turn + period) }
+  } else if turn >= period {
+    turns_add(ring, period, turn - period)
+    full_turn(turn - period, period)
+    turn_repeats(ring, period, turn - period)
+  }
+}
+
+proof fn turn_undoes(ring: [u8], turn: Int) {
+  claim (turned(ring, turn) == ring) == (turned(ring, -turn) == ring)
+
+  turns_add(ring, turn, -turn)
+  turns_add(ring, -turn, turn)
+  turning_cuts(ring, 0)
+}
