@@ -12,7 +12,7 @@ pub module
 part src/rule, src/edges, src/text, src/overlap
 part src/count, src/predecessors, src/unreachable, src/rings, src/catalog
 part src/lemmas/walks, src/lemmas/strips, src/lemmas/ranks, src/lemmas/starts, src/lemmas/shifts
-part src/lemmas/seeds, src/lemmas/turns, src/lemmas/scan
+part src/lemmas/seeds, src/lemmas/turns, src/lemmas/scan, src/lemmas/designs
 
 import big
 import ./src/budget as budgets { Meter }
@@ -37,7 +37,7 @@ pub const default_budget = 100_000_000
 
 // Whether rows are in dictionary order, with none twice and no more than the limit.
 pub spec fn is_listing(rows: [Row], limit: Int) -> Bool {
-  rows.size <= limit
-    and rows.all_distinct(row => row)
-    and every at in 1..rows.size { rows[at - 1] <= rows[at] }
+  rows.size <= limit and every at, later in rows {
+    every earlier in rows[..at] { earlier.less(later) }
+  }
 }

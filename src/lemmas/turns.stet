@@ -2,6 +2,13 @@
 
 part of rowrules
 
+proof fn wraps_once(at: Int, move: Int, size: Int) {
+  require size > 0
+  claim (at.floor_mod(size) + move).floor_mod(size) == (at + move).floor_mod(size)
+
+  full_turns(at + move, -(at.floor_div(size)), size)
+}
+
 proof fn turns_add(ring: [u8], a: Int, b: Int) {
   claim turned(turned(ring, a), b) == turned(ring, a + b)
 
@@ -9,7 +16,7 @@ proof fn turns_add(ring: [u8], a: Int, b: Int) {
   prove every at in 0..size {
     ((at - b).floor_mod(size) - a).floor_mod(size) == (at - a - b).floor_mod(size)
   } by {
-    full_turns(at - a - b, -((at - b).floor_div(size)), size)
+    wraps_once(at - b, -a, size)
   }
 }
 
