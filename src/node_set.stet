@@ -4,9 +4,14 @@ pub type NodeSet { words: List<u64> }
 
 // Returns an empty set with room for the nodes below `nodes`.
 pub fn NodeSet.new(nodes: Size) -> NodeSet {
-  claim every node: Size { not result.has(node) }
+  claim result.is_blank(nodes) and every node: Size { not result.has(node) }
 
   NodeSet { words: List.filled(nodes.ceil_div(64), 0) }
+}
+
+// Whether this is just what `new` returns, and so is equal to any other set that is.
+pub spec fn NodeSet.is_blank(self, nodes: Size) -> Bool {
+  @words.size == nodes.ceil_div(64) and every word in @words { word == 0 }
 }
 
 pub fn NodeSet.full(nodes: Size) -> NodeSet {
@@ -26,6 +31,8 @@ pub fn NodeSet.add_if(edit self, node: Size, condition: Bool) {
   claim every other: Size {
     @has(other) == ((old self).has(other) or (other == node and condition))
   }
+
+  claim if not condition { self == old self }
 
   @words[node / 64] |= u64(if condition { 1 } else { 0 }) << (node % 64)
 }

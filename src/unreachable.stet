@@ -41,6 +41,17 @@ pub fn Rule.shortest_unreachable(
     }
   }
 
+  // Unless the limit is reached, none of the shortest is left out.
+  claim if succeeds and result.size < limit {
+    every other: Row {
+      if @accepts(other, :open)
+          and @predecessor_count(other, :open) == 0
+          and any pattern in result { other.size == pattern.size } {
+        result.has(other)
+      }
+    }
+  }
+
   var meter = Meter.new(budget)
   every_node = NodeSet.full(@links.size)
   var levels: List<Level> = [[MapEntry { key: every_node, value: [] }]], seen = Set.of([every_node])
@@ -48,7 +59,8 @@ pub fn Rule.shortest_unreachable(
   prove first.has(0) and seen.has(first) and @are_starts(first, [])
   loop {
     invariant @are_levels(levels) and @has_seen_below(levels.size, seen)
-    invariant every set in seen { @has_a_node(set) }
+    invariant @are_whole(levels)
+      and every set in seen { @has_a_node(set) and is_in_levels(set, levels) }
     invariant every set in seen {
       @is_explored(set, seen) or is_in_level(set, levels[levels.size - 1])
     }
@@ -69,6 +81,7 @@ pub fn Rule.shortest_unreachable(
     }
 
     empty_set = level.find_where(entry => not entry.key.has_any_below(@links.size))
+    proof @whole_level_is_added(levels, level, before)
     levels.push(level)
     if empty_set is some(at) {
       prove every other: Row {
@@ -77,6 +90,16 @@ pub fn Rule.shortest_unreachable(
         }
       } by {
         @seen_is_reachable(other, levels.size - 1, before)
+      }
+
+      prove every other: Row {
+        if @accepts(other, :open)
+            and other.size == levels.size - 1
+            and @predecessor_count(other, :open) == 0 {
+          is_path(levels, other, at)
+        }
+      } by {
+        @shortest_has_path(levels, other, at, before)
       }
 
       return @trace_back(levels, at, limit, edit meter).sorted()
@@ -98,6 +121,16 @@ fn Rule.next_level(self, level: Level, edit seen: Set<NodeSet>, edit meter: Mete
     }
   }
 
+  claim if succeeds { @has_one_empty_set(result) }
+  claim if succeeds {
+    every parent, entry in level {
+      every symbol in 0..@symbols {
+        has_origin(result, symbol, parent)
+          or any set in old seen { @precedes(set, symbol, entry.key) }
+      }
+    }
+  }
+
   meter.spend(@table.size + @symbols * steps_per_set, times: level.size)
 
   var found = Map<NodeSet, List<Origin>>()
@@ -105,12 +138,15 @@ fn Rule.next_level(self, level: Level, edit seen: Set<NodeSet>, edit meter: Mete
     invariant every set: NodeSet { seen.has(set) == ((old seen).has(set) or found.has(set)) }
     invariant every set, origins in found { @are_origins(origins, set, level) }
     invariant every done in 0..parent { @is_explored(level[done].key, seen) }
+    invariant every set, _ in found { @has_a_node(set) or set.is_blank(@links.size) }
+    invariant @are_noted_up_to(level, parent, 0, found, old seen)
 
     spec before = seen
     sets = @starts_by_symbol(entry.key)
     for symbol, starts in sets {
       invariant (every set in before { seen.has(set) })
         and every done in 0..symbol { seen.has(sets[done]) }
+      invariant @are_noted_up_to(level, parent, symbol, found, old seen)
 
       origin = Origin { symbol: u8(symbol), parent }
       if seen.add(starts) {
@@ -127,6 +163,7 @@ fn Rule.next_level(self, level: Level, edit seen: Set<NodeSet>, edit meter: Mete
 // Returns, for each symbol, the nodes from which a link with that label leads into `later`.
 fn Rule.starts_by_symbol(self, later: NodeSet) -> List<NodeSet> {
   claim result.size == @symbols and every symbol, set in result { @precedes(set, symbol, later) }
+  claim every set in result { @has_a_node(set) or set.is_blank(@links.size) }
 
   var sets = List.filled(@symbols, NodeSet.new(@links.size))
   for node, links in @links {
@@ -160,31 +197,21 @@ fn Rule.trace_back(self, levels: [Level], from: Size, limit: Limit, edit meter: 
     }
   }
 
+  claim if succeeds and result.size < limit {
+    every pattern: Row {
+      if pattern.size == last and is_path(levels, pattern, from) { result.has(pattern) }
+    }
+  }
+
   var trails: List<Trail> = [Trail { cells: [], at: from }]
   for depth in reverse 1..levels.size {
     invariant 1 <= trails.size <= limit
       and every trail in trails { @is_trail(trail, levels, depth - 1) }
+    invariant trails.size == limit or follow_every_path(trails, levels, from, depth - 1)
 
-    var longer = List<Trail>()
-    for done, trail in trails {
-      invariant min(done, 1) <= longer.size <= limit
-        and every each in longer { @is_trail(each, levels, depth - 1) }
-
-      entry = levels[depth][trail.at]
-      for origin in entry.value {
-        if longer.size == limit { break }
-
-        meter.spend(levels.size)
-        proof @trail_extends(
-          trail.cells,
-          entry.key,
-          origin.symbol,
-          levels[depth - 1][origin.parent].key,
-        )
-        longer.push(Trail { cells: trail.cells + [origin.symbol], at: origin.parent })
-      }
-    }
-
+    longer = extend_trails(trails, levels[depth], levels.size, limit, edit meter)
+    proof @trails_extend(trails, longer, levels, depth)
+    proof if longer.size < limit { paths_are_followed(trails, longer, levels, from, depth) }
     trails = longer
   }
 
@@ -193,4 +220,47 @@ fn Rule.trace_back(self, levels: [Level], from: Size, limit: Limit, edit meter: 
   }
 
   trails.map(trail => trail.cells)
+}
+
+// Takes each trail one level further back, by each of its set's origins, until there are `limit`.
+fn extend_trails(
+  trails: [Trail],
+  level: Level,
+  cost: Size,
+  limit: Limit,
+  edit meter: Meter,
+) -> List<Trail> fails OutOfBudget {
+  proved require every trail in trails { trail.at < level.size and level[trail.at].value.size > 0 }
+  claim if succeeds { min(trails.size, limit) <= result.size <= limit }
+  claim if succeeds {
+    every each in result { comes_from(each, trails, level) }
+  }
+
+  claim if succeeds and result.size < limit { are_all_extended(trails, result, level) }
+
+  var longer = List<Trail>()
+  for done, trail in trails {
+    invariant min(done, limit) <= longer.size <= limit
+    invariant every each in longer { comes_from(each, trails[..done], level) }
+    invariant longer.size == limit or are_all_extended(trails[..done], longer, level)
+
+    origins = level[trail.at].value
+    for at, origin in origins {
+      invariant min(done + min(at, 1), limit) <= longer.size <= limit
+      invariant every each in longer {
+        comes_from(each, trails[..done], level) or extends_by_any(each, trail, origins[..at])
+      }
+
+      invariant longer.size == limit
+        or (are_all_extended(trails[..done], longer, level)
+          and is_extended(trail, origins[..at], longer))
+
+      if longer.size == limit { break }
+
+      meter.spend(cost)
+      longer.push(Trail { cells: trail.cells + [origin.symbol], at: origin.parent })
+    }
+  }
+
+  longer
 }

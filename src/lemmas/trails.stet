@@ -1,0 +1,99 @@
+// Shows what it does to a list of trails to take each of them one level further back.
+
+part of rowrules
+
+spec fn extends(longer: Trail, trail: Trail, origin: Origin) -> Bool {
+  longer.cells == trail.cells + [origin.symbol] and longer.at == origin.parent
+}
+
+spec fn extends_by_any(longer: Trail, trail: Trail, origins: [Origin]) -> Bool {
+  any origin in origins { extends(longer, trail, origin) }
+}
+
+spec fn comes_from(longer: Trail, trails: [Trail], level: Level) -> Bool {
+  any trail in trails {
+    trail.at < level.size and extends_by_any(longer, trail, level[trail.at].value)
+  }
+}
+
+spec fn is_extended(trail: Trail, origins: [Origin], longer: [Trail]) -> Bool {
+  every origin in origins {
+    any each in longer { extends(each, trail, origin) }
+  }
+}
+
+spec fn are_all_extended(trails: [Trail], longer: [Trail], level: Level) -> Bool {
+  every trail in trails {
+    trail.at < level.size and is_extended(trail, level[trail.at].value, longer)
+  }
+}
+
+// Whether one of the trails has come along this pattern's path, as far back as `depth`.
+spec fn is_followed(pattern: [u8], trails: [Trail], levels: [Level], depth: Int) -> Bool {
+  cut = pattern.size - depth
+  0 <= cut <= pattern.size and any trail in trails {
+    trail.cells == pattern[..cut] and is_path(levels, pattern[cut..], trail.at)
+  }
+}
+
+spec fn follow_every_path(trails: [Trail], levels: [Level], from: Int, depth: Int) -> Bool {
+  every pattern: Row {
+    if pattern.size == levels.size - 1 and is_path(levels, pattern, from) {
+      is_followed(pattern, trails, levels, depth)
+    }
+  }
+}
+
+proof fn Rule.trails_extend(self, trails: [Trail], longer: [Trail], levels: [Level], depth: Int) {
+  require @are_levels(levels), 0 < depth < levels.size
+  require every trail in trails { @is_trail(trail, levels, depth) }
+  require every each in longer { comes_from(each, trails, levels[depth]) }
+  claim every each in longer { @is_trail(each, levels, depth - 1) }
+
+  prove every trail in trails {
+    every origin in levels[depth][trail.at].value {
+      @rules_out(trail.cells + [origin.symbol], levels[depth - 1][origin.parent].key)
+    }
+  } by {
+    entry = levels[depth][trail.at]
+    @trail_extends(trail.cells, entry.key, origin.symbol, levels[depth - 1][origin.parent].key)
+  }
+}
+
+proof fn path_is_followed(
+  pattern: [u8],
+  trails: [Trail],
+  longer: [Trail],
+  levels: [Level],
+  depth: Int,
+) {
+  require 0 < depth < levels.size,
+    is_followed(pattern, trails, levels, depth),
+    are_all_extended(trails, longer, levels[depth])
+  claim is_followed(pattern, longer, levels, depth - 1)
+
+  cut = pattern.size - depth
+  prove pattern[..cut + 1] == pattern[..cut] + [pattern[cut]]
+    and pattern[cut..][1..] == pattern[cut + 1..]
+}
+
+proof fn paths_are_followed(
+  trails: [Trail],
+  longer: [Trail],
+  levels: [Level],
+  from: Int,
+  depth: Int,
+) {
+  require 0 < depth < levels.size,
+    follow_every_path(trails, levels, from, depth),
+    are_all_extended(trails, longer, levels[depth])
+  claim follow_every_path(longer, levels, from, depth - 1)
+
+  prove every pattern: Row {
+    if is_followed(pattern, trails, levels, depth) {
+      is_followed(pattern, longer, levels, depth - 1)
+    }
+  } by {
+    path_is_followed(pattern, trails, longer, levels, depth)
+  }
+}
