@@ -89,6 +89,7 @@ These hold for every rule and every kind of edges, whenever the call returns an 
 - The full list has every predecessor, and the count equals its length (proved.stet).
 - `can_reach` is false exactly when the target has no predecessor.
 - A pattern from `shortest_unreachable` has no predecessor, and every shorter pattern has a count above zero. If the list is empty, so does every pattern. None of the shortest is left out, unless the list reaches your limit.
+- Lists of rows are in dictionary order, with none twice and no more than your limit.
 - Every listed ring has the size that was asked for, and stays still or shifts as it's said to. For a shift that's further than the window reaches, that's because each candidate is checked on every call.
 - `still_rings` and `shifting_rings` list every such ring, once each and in order, unless they reach your limit.
 - `steady_rings` lists every ring that stays still or shifts by any amount, once each and in order, as its first rotation. Its shift is its smallest, and its period is right.
@@ -97,8 +98,6 @@ These hold for every rule and every kind of edges, whenever the call returns an 
 
 Most of the tests compare the package with a model that tries every row, for all 256 elementary rules and for random rules of up to three symbols and four cells.
 
-- None of the shortest unreachable patterns is listed twice.
-- Lists of predecessors and patterns are in order.
 - A search reports a budget that's too small, and finishes if it has enough.
 - `Rule.elementary` and `Rule.from_function` make the right table, a window is placed as described, and rows convert to and from text.
 

@@ -20,7 +20,10 @@ pub fn Rule.predecessors(
   }
 
   claim if succeeds { result.size == min(@predecessor_count(target, edges), limit) }
-  claim if succeeds { result.all_distinct(row => row) }
+  claim if succeeds {
+    result.all_distinct(row => row) and is_listing(result, limit)
+  }
+
   claim if succeeds and result.size < limit {
     every row: Row {
       if @leads_to(row, target, edges) { result.has(row) }

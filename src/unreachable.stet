@@ -41,6 +41,8 @@ pub fn Rule.shortest_unreachable(
     }
   }
 
+  claim if succeeds { is_listing(result, limit) }
+
   // Unless the limit is reached, none of the shortest is left out.
   claim if succeeds and result.size < limit {
     every other: Row {
@@ -59,6 +61,7 @@ pub fn Rule.shortest_unreachable(
   prove first.has(0) and seen.has(first) and @are_starts(first, [])
   loop {
     invariant @are_levels(levels) and @has_seen_below(levels.size, seen)
+    invariant every each in levels { has_no_origin_twice(each) }
     invariant @are_whole(levels)
       and every set in seen { @has_a_node(set) and is_in_levels(set, levels) }
     invariant every set in seen {
@@ -121,7 +124,7 @@ fn Rule.next_level(self, level: Level, edit seen: Set<NodeSet>, edit meter: Mete
     }
   }
 
-  claim if succeeds { @has_one_empty_set(result) }
+  claim if succeeds { @has_one_empty_set(result) and has_no_origin_twice(result) }
   claim if succeeds {
     every parent, entry in level {
       every symbol in 0..@symbols {
@@ -140,6 +143,7 @@ fn Rule.next_level(self, level: Level, edit seen: Set<NodeSet>, edit meter: Mete
     invariant every done in 0..parent { @is_explored(level[done].key, seen) }
     invariant every set, _ in found { @has_a_node(set) or set.is_blank(@links.size) }
     invariant @are_noted_up_to(level, parent, 0, found, old seen)
+    invariant are_noted_once(found, parent, 0)
 
     spec before = seen
     sets = @starts_by_symbol(entry.key)
@@ -147,6 +151,7 @@ fn Rule.next_level(self, level: Level, edit seen: Set<NodeSet>, edit meter: Mete
       invariant (every set in before { seen.has(set) })
         and every done in 0..symbol { seen.has(sets[done]) }
       invariant @are_noted_up_to(level, parent, symbol, found, old seen)
+      invariant are_noted_once(found, parent, symbol)
 
       origin = Origin { symbol: u8(symbol), parent }
       if seen.add(starts) {
@@ -190,7 +195,11 @@ fn Rule.trace_back(self, levels: [Level], from: Size, limit: Limit, edit meter: 
   proved require @are_levels(levels),
     from < levels[last].size,
     not @has_a_node(levels[last][from].key)
-  claim if succeeds { 1 <= result.size <= limit }
+  proved require levels[0].size == 1, every level in levels { has_no_origin_twice(level) }
+  claim if succeeds {
+    1 <= result.size <= limit and result.all_distinct(pattern => pattern)
+  }
+
   claim if succeeds {
     every pattern in result {
       pattern.size == last and are_digits(pattern, @symbols) and @has_no_predecessor(pattern, :open)
@@ -207,6 +216,7 @@ fn Rule.trace_back(self, levels: [Level], from: Size, limit: Limit, edit meter: 
   for depth in reverse 1..levels.size {
     invariant 1 <= trails.size <= limit
       and every trail in trails { @is_trail(trail, levels, depth - 1) }
+    invariant trails.all_distinct(trail => trail)
     invariant trails.size == limit or follow_every_path(trails, levels, from, depth - 1)
 
     longer = extend_trails(trails, levels[depth], levels.size, limit, edit meter)
@@ -231,7 +241,11 @@ fn extend_trails(
   edit meter: Meter,
 ) -> List<Trail> fails OutOfBudget {
   proved require every trail in trails { trail.at < level.size and level[trail.at].value.size > 0 }
-  claim if succeeds { min(trails.size, limit) <= result.size <= limit }
+  proved require trails.all_distinct(trail => trail), has_no_origin_twice(level)
+  claim if succeeds {
+    min(trails.size, limit) <= result.size <= limit and result.all_distinct(each => each)
+  }
+
   claim if succeeds {
     every each in result { comes_from(each, trails, level) }
   }
@@ -240,13 +254,14 @@ fn extend_trails(
 
   var longer = List<Trail>()
   for done, trail in trails {
-    invariant min(done, limit) <= longer.size <= limit
+    invariant min(done, limit) <= longer.size <= limit and longer.all_distinct(each => each)
     invariant every each in longer { comes_from(each, trails[..done], level) }
     invariant longer.size == limit or are_all_extended(trails[..done], longer, level)
 
     origins = level[trail.at].value
     for at, origin in origins {
       invariant min(done + min(at, 1), limit) <= longer.size <= limit
+        and longer.all_distinct(each => each)
       invariant every each in longer {
         comes_from(each, trails[..done], level) or extends_by_any(each, trail, origins[..at])
       }
@@ -258,6 +273,10 @@ fn extend_trails(
       if longer.size == limit { break }
 
       meter.spend(cost)
+      prove every each in longer { not extends(each, trail, origin) } by {
+        extension_is_new(each, trails, done, at, level)
+      }
+
       longer.push(Trail { cells: trail.cells + [origin.symbol], at: origin.parent })
     }
   }

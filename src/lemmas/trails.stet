@@ -97,3 +97,49 @@ proof fn paths_are_followed(
     path_is_followed(pattern, trails, longer, levels, depth)
   }
 }
+
+spec fn share_no_origin(a: [Origin], b: [Origin]) -> Bool {
+  every origin in a {
+    every other in b { origin != other }
+  }
+}
+
+spec fn has_no_origin_twice(level: Level) -> Bool {
+  every at, entry in level {
+    entry.value.all_distinct(origin => origin)
+      and every earlier in 0..at { share_no_origin(entry.value, level[earlier].value) }
+  }
+}
+
+// The same, of a level that only has the origins before this parent's symbol so far.
+spec fn are_noted_once(found: Map<NodeSet, List<Origin>>, parent: Int, symbol: Int) -> Bool {
+  every set, origins in found {
+    origins.all_distinct(origin => origin)
+      and (every origin in origins {
+        origin.parent < parent or (origin.parent == parent and origin.symbol < symbol)
+      })
+      and every other_set, others in found { set == other_set or share_no_origin(origins, others) }
+  }
+}
+
+// A trail's last cell and its place tell which origin it took, and so which trail it came from.
+proof fn extension_is_new(longer: Trail, trails: [Trail], done: Size, at: Size, level: Level) {
+  require trails.all_distinct(trail => trail), has_no_origin_twice(level)
+  require done < trails.size, trails[done].at < level.size, at < level[trails[done].at].value.size
+
+  spec trail = trails[done]
+  spec origins = level[trail.at].value
+
+  claim if extends(longer, trail, origins[at]) {
+    not comes_from(longer, trails[..done], level)
+      and not extends_by_any(longer, trail, origins[..at])
+  }
+
+  prove every other in trails {
+    every origin in (if other.at < level.size { level[other.at].value } else { [] }) {
+      if extends(longer, trail, origins[at]) and extends(longer, other, origin) {
+        other.cells == trail.cells and origin == origins[at]
+      }
+    }
+  }
+}
