@@ -1,5 +1,9 @@
 // Limits a search's work. A *step* is roughly one link followed or one cell written. Work is paid
 // for before it's done, so a budget limits memory too.
+//
+// Each function that takes a Meter claims that its `cost.steps()`, which is Stet's own count of
+// loop passes and copies, is within a small multiple of what it paid. So work that goes unpaid
+// loses a proof.
 
 // The search stopped before it had an answer. This says nothing about the rule.
 pub data OutOfBudget { budget: Size }
@@ -14,9 +18,11 @@ pub fn Meter.new(budget: Size) -> Meter { Meter { budget, steps_left: budget } }
 
 pub fn Meter.spend(edit self, steps: Size, times: Size = 1) fails OutOfBudget {
   claim fails == (steps * times > old @steps_left)
-  claim if succeeds { @steps_left == old @steps_left - steps * times }
+  claim @paid_since(old self) == if succeeds { steps * times } else { 0 }
 
   cost = i128(steps) * i128(times)
   if cost > @steps_left { fail OutOfBudget { budget: @budget } }
   @steps_left -= Int(cost)
 }
+
+pub spec fn Meter.paid_since(self, earlier: Meter) -> Int { earlier.steps_left - @steps_left }

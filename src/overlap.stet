@@ -35,6 +35,7 @@ fn link_windows(symbols: SymbolCount, table: [u8]) -> List<List<Link>> {
 // Returns where a walk from `start` has to finish, or none if no strip with these edges starts so.
 fn Rule.goal_from(self, start: Size, edges: Edges) -> Goal? {
   claim result == @goal(start, edges)
+  claim cost.steps() <= if edges is :border(_) { 3 * @width } else { 0 }
 
   match edges {
     :open => :anywhere
@@ -59,12 +60,17 @@ spec fn Rule.goal(self, start: Size, edges: Edges) -> Goal? {
 
 fn Rule.can_finish_at(self, node: Size, goal: Goal) -> Bool {
   claim result == @meets(node, goal)
+  claim cost.steps() <= @finish_cost(goal)
 
   match goal {
     :anywhere => true
     :at_node(wanted) => node == wanted
     :in_border(border) => digits_of(node, @symbols, @width - 1)[@left..].all(cell => cell == border)
   }
+}
+
+spec fn Rule.finish_cost(self, goal: Goal) -> Int {
+  if goal is :in_border(_) { 3 * @width } else { 0 }
 }
 
 spec fn Rule.meets(self, node: Int, goal: Goal) -> Bool {
