@@ -24,6 +24,7 @@ spec fn is_overlap_graph(links: [List<Link>], symbols: Int, table: [u8]) -> Bool
 
 fn link_windows(symbols: SymbolCount, table: [u8]) -> List<List<Link>> {
   claim result.size == table.size / symbols and is_overlap_graph(result, symbols, table)
+  claim cost.steps() <= 2 * table.size
 
   nodes = table.size / symbols
   List.filled_by(nodes, node => List.filled_by(symbols, symbol => {

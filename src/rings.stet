@@ -104,6 +104,7 @@ fn Rule.rings_copying_inside(
 ) -> List<Row> fails OutOfBudget {
   require size > 0, source < @width
   claim if succeeds { @are_the_copiers(result, size, source, limit) }
+  claim meter.paid_since(old meter) >= 0 and cost.steps() <= 20 * meter.paid_since(old meter)
 
   meter.spend(@width, times: @table.size)
   marks = List.filled_by(@table.size, window => {
@@ -147,6 +148,7 @@ fn Rule.rings_copying_outside(
 ) -> List<Row> fails OutOfBudget {
   require @width <= source < size
   claim if succeeds { @are_the_copiers(result, size, source, limit) }
+  claim meter.paid_since(old meter) >= 0 and cost.steps() <= 20 * meter.paid_since(old meter) + 1
 
   var rings = List<Row>(), guess: Size = 0
   while rings.size < limit {
@@ -161,6 +163,8 @@ fn Rule.rings_copying_outside(
         rings.has(ring)
       }
     }
+
+    invariant meter.paid_since(old meter) >= 0 and cost.steps() <= 20 * meter.paid_since(old meter)
 
     meter.spend(@width, times: size)
     ring = @grow_ring(guess, size, source) else break
@@ -181,6 +185,8 @@ fn Rule.grow_ring(self, guess: Size, size: Size, source: Size) -> Row? {
       if ring.size == size and @copies(ring, source) { @guess_for(ring, source) < guess }
     }
   }
+
+  claim cost.steps() <= 8 * size * @width
 
   behind = size - source
   guessed = min(source, behind + @width - 1)
@@ -217,6 +223,7 @@ fn Rule.grow_ring(self, guess: Size, size: Size, source: Size) -> Row? {
 fn Rule.does_copy(self, ring: [u8], source: Size) -> Bool {
   require ring.size > 0, ring.all(cell => cell < @symbols)
   claim result == @copies(ring, source)
+  claim cost.steps() <= 8 * ring.size * @width
 
   strip = @pad(ring, :ring)
   for at in 0..ring.size {
