@@ -55,6 +55,15 @@ pub fn Rule.shortest_unreachable(
   }
 
   var meter = Meter.new(budget)
+  @find_shortest(limit, edit meter).sorted()
+}
+
+fn Rule.find_shortest(self, limit: Limit, edit meter: Meter) -> List<Row> fails OutOfBudget {
+  claim if succeeds { @are_the_shortest(result, limit) }
+
+  // All the work is paid for, apart from making the first set.
+  claim cost.steps() <= 20 * meter.paid_since(old meter) + 10 * @links.size + 10
+
   every_node = NodeSet.full(@links.size)
   var levels: List<Level> = [[MapEntry { key: every_node, value: [] }]], seen = Set.of([every_node])
   spec first = levels[0][0].key
@@ -67,6 +76,10 @@ pub fn Rule.shortest_unreachable(
     invariant every set in seen {
       @is_explored(set, seen) or is_in_level(set, levels[levels.size - 1])
     }
+
+    invariant levels[levels.size - 1].size > 0
+    invariant cost.steps() + 5 * levels.size
+      <= 20 * meter.paid_since(old meter) + 10 * @links.size + 5
 
     spec before = seen
     level = @next_level(levels[levels.size - 1], edit seen, edit meter)
@@ -105,7 +118,7 @@ pub fn Rule.shortest_unreachable(
         @shortest_has_path(levels, other, at, before)
       }
 
-      return @trace_back(levels, at, limit, edit meter).sorted()
+      return @trace_back(levels, at, limit, edit meter)
     }
   }
 }
@@ -134,7 +147,17 @@ fn Rule.next_level(self, level: Level, edit seen: Set<NodeSet>, edit meter: Mete
     }
   }
 
+  claim if succeeds {
+    result.size * @links.size + level.size <= meter.paid_since(old meter)
+  }
+
+  claim meter.paid_since(old meter) >= 0 and cost.steps() <= 10 * meter.paid_since(old meter)
+
   meter.spend(@table.size + @symbols * steps_per_set, times: level.size)
+
+  // What it may cost to make, look up, keep and return one set.
+  spec each_set = @links.size + 8
+  prove @table.size == @links.size * @symbols
 
   var found = Map<NodeSet, List<Origin>>()
   for parent, entry in level {
@@ -144,14 +167,20 @@ fn Rule.next_level(self, level: Level, edit seen: Set<NodeSet>, edit meter: Mete
     invariant every set, _ in found { @has_a_node(set) or set.is_blank(@links.size) }
     invariant @are_noted_up_to(level, parent, 0, found, old seen)
     invariant are_noted_once(found, parent, 0)
+    invariant found.size <= parent * @symbols and copy_cost(found) <= parent * @symbols * each_set
+    invariant cost.steps() <= 8 * parent * @symbols * each_set
 
     spec before = seen
     sets = @starts_by_symbol(entry.key)
+    spec so_far = cost.steps()
     for symbol, starts in sets {
       invariant (every set in before { seen.has(set) })
         and every done in 0..symbol { seen.has(sets[done]) }
       invariant @are_noted_up_to(level, parent, symbol, found, old seen)
       invariant are_noted_once(found, parent, symbol)
+      invariant found.size <= parent * @symbols + symbol
+        and copy_cost(found) <= (parent * @symbols + symbol) * each_set
+      invariant cost.steps() <= so_far + 4 * symbol * each_set
 
       origin = Origin { symbol: u8(symbol), parent }
       if seen.add(starts) {
@@ -162,17 +191,23 @@ fn Rule.next_level(self, level: Level, edit seen: Set<NodeSet>, edit meter: Mete
     }
   }
 
-  found.entry_list()
+  spec searched = cost.steps()
+  next = found.entry_list()
+  prove cost.steps() <= searched + 2 * copy_cost(found)
+  next
 }
 
 // Returns, for each symbol, the nodes from which a link with that label leads into `later`.
 fn Rule.starts_by_symbol(self, later: NodeSet) -> List<NodeSet> {
   claim result.size == @symbols and every symbol, set in result { @precedes(set, symbol, later) }
   claim every set in result { @has_a_node(set) or set.is_blank(@links.size) }
+  claim every set in result { set.word_count() == @links.size.ceil_div(64) }
+  claim cost.steps() <= 3 * @symbols * (@links.size + 8)
 
   var sets = List.filled(@symbols, NodeSet.new(@links.size))
   for node, links in @links {
     invariant @are_filled_up_to(sets, later, node, 0)
+    invariant cost.steps() <= @symbols * (@links.size + 8) + node * (@symbols + 1)
 
     for at, link in links {
       invariant @are_filled_up_to(sets, later, node, at)
@@ -212,12 +247,18 @@ fn Rule.trace_back(self, levels: [Level], from: Size, limit: Limit, edit meter: 
     }
   }
 
+  claim meter.paid_since(old meter) >= 0
+    and cost.steps() <= 10 * meter.paid_since(old meter) + 5 * levels.size
+
   var trails: List<Trail> = [Trail { cells: [], at: from }]
   for depth in reverse 1..levels.size {
     invariant 1 <= trails.size <= limit
       and every trail in trails { @is_trail(trail, levels, depth - 1) }
     invariant trails.all_distinct(trail => trail)
     invariant trails.size == limit or follow_every_path(trails, levels, from, depth - 1)
+    invariant meter.paid_since(old meter) >= 0
+    invariant cost.steps() + 3 * trails.size * levels.size
+      <= 10 * meter.paid_since(old meter) + 3 * levels.size
 
     longer = extend_trails(trails, levels[depth], levels.size, limit, edit meter)
     proof @trails_extend(trails, longer, levels, depth)
@@ -229,19 +270,29 @@ fn Rule.trace_back(self, levels: [Level], from: Size, limit: Limit, edit meter: 
     @whole_trail_is_unreachable(trail.cells, levels[0][trail.at].key)
   }
 
-  trails.map(trail => trail.cells)
+  spec traced = cost.steps()
+  var patterns = List<Row>()
+  for done, trail in trails {
+    invariant cost.steps() <= traced + 2 * done * levels.size
+    invariant patterns == trails[..done].map(each => each.cells)
+
+    patterns.push(trail.cells)
+  }
+
+  patterns
 }
 
 // Takes each trail one level further back, by each of its set's origins, until there are `limit`.
 fn extend_trails(
   trails: [Trail],
   level: Level,
-  cost: Size,
+  steps_per_trail: Size,
   limit: Limit,
   edit meter: Meter,
 ) -> List<Trail> fails OutOfBudget {
   proved require every trail in trails { trail.at < level.size and level[trail.at].value.size > 0 }
   proved require trails.all_distinct(trail => trail), has_no_origin_twice(level)
+  proved require every trail in trails { trail.cells.size < steps_per_trail }
   claim if succeeds {
     min(trails.size, limit) <= result.size <= limit and result.all_distinct(each => each)
   }
@@ -251,12 +302,17 @@ fn extend_trails(
   }
 
   claim if succeeds and result.size < limit { are_all_extended(trails, result, level) }
+  claim if succeeds { meter.paid_since(old meter) == result.size * steps_per_trail }
+  claim meter.paid_since(old meter) >= 0
+    and cost.steps() <= 5 * meter.paid_since(old meter) + 2 * trails.size
 
   var longer = List<Trail>()
   for done, trail in trails {
     invariant min(done, limit) <= longer.size <= limit and longer.all_distinct(each => each)
     invariant every each in longer { comes_from(each, trails[..done], level) }
     invariant longer.size == limit or are_all_extended(trails[..done], longer, level)
+    invariant meter.paid_since(old meter) == longer.size * steps_per_trail
+    invariant cost.steps() <= 5 * meter.paid_since(old meter) + 2 * done
 
     origins = level[trail.at].value
     for at, origin in origins {
@@ -270,9 +326,12 @@ fn extend_trails(
         or (are_all_extended(trails[..done], longer, level)
           and is_extended(trail, origins[..at], longer))
 
+      invariant meter.paid_since(old meter) == longer.size * steps_per_trail
+      invariant cost.steps() <= 5 * meter.paid_since(old meter) + 2 * done + 1
+
       if longer.size == limit { break }
 
-      meter.spend(cost)
+      meter.spend(steps_per_trail)
       prove every each in longer { not extends(each, trail, origin) } by {
         extension_is_new(each, trails, done, at, level)
       }

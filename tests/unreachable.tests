@@ -59,3 +59,16 @@ test "a rule that's too hard for the budget gets no verdict" {
   rule = Rule.new(2, 9, List.filled_by(512, _ => u8(rng.below(2))))
   expect rule.shortest_unreachable(budget: 1_000_000) fails OutOfBudget { budget: 1_000_000 }
 }
+
+test "the patterns that are written count against the budget" {
+  // Each cell is one of rule 110's in any of eight colors. The colors just drift, so the search is
+  // as short as rule 110's, but it ends with 01010 in every coloring.
+  plain = Rule.elementary(110)
+  colored = Rule.from_function(16, 3, cells => {
+    plain.table[cells[0] / 8 * 4 + cells[1] / 8 * 2 + cells[2] / 8] * 8 + cells[2] % 8
+  })
+
+  expect colored.shortest_unreachable().size == 8 * 8 * 8 * 8 * 8
+  expect colored.shortest_unreachable(limit: 10, budget: 100_000).size == 10
+  expect colored.shortest_unreachable(budget: 100_000) fails OutOfBudget { budget: 100_000 }
+}

@@ -267,3 +267,25 @@ proof fn Rule.shortest_has_path(
     prove not @has_a_node(levels[cells.size][at].key)
   }
 }
+
+// All that `shortest_unreachable` claims, apart from the order.
+spec fn Rule.are_the_shortest(self, patterns: [Row], limit: Int) -> Bool {
+  patterns.size <= limit
+    and patterns.all_distinct(pattern => pattern)
+    and (every pattern in patterns {
+      pattern.size == patterns[0].size
+        and @accepts(pattern, :open)
+        and @has_no_predecessor(pattern, :open)
+    })
+    and every other: Row {
+      if @accepts(other, :open) and @predecessor_count(other, :open) == 0 {
+        patterns.size > 0
+          and other.size >= patterns[0].size
+          and (other.size > patterns[0].size or patterns.size == limit or patterns.has(other))
+      }
+    }
+}
+
+spec fn copy_cost(found: Map<NodeSet, List<Origin>>) -> Int {
+  found.entry_list().sum(entry => entry.key.word_count() + entry.value.size + 1)
+}
