@@ -1,9 +1,10 @@
 // Limits a search's work. A *step* is roughly one link followed or one cell written. Work is paid
 // for before it's done, so a budget limits memory too.
 //
-// Each function that takes a Meter claims that its `cost.steps()`, which is Stet's own count of
-// loop passes and copies, is within a small multiple of what it paid. So work that goes unpaid
-// loses a proof.
+// Each search claims that it makes one Meter, with its caller's budget, and that it fails exactly
+// when that runs out. Each function that spends from a Meter claims that its `cost.steps()`, which
+// is Stet's own count of loop passes and copies, is within a small multiple of what it paid. So
+// work that goes unpaid loses a proof.
 
 // The search stopped before it had an answer. This says nothing about the rule.
 pub data OutOfBudget { budget: Size }
@@ -12,7 +13,8 @@ pub OutOfBudget is Shown {
   fn text(self) -> Text { "the search needs more than its budget of {@budget} steps" }
 }
 
-pub type Meter { budget: Size, steps_left: Size }
+// It can't be copied, since work that was paid for from a copy would be free.
+pub unique type Meter { budget: Size, steps_left: Size }
 
 pub fn Meter.new(budget: Size) -> Meter { Meter { budget, steps_left: budget } }
 

@@ -34,6 +34,9 @@ pub fn Rule.steady_rings(self, size: Size, budget: Size = default_budget) -> Lis
     result.all_distinct(ring => ring.cells) and are_in_order(result)
   }
 
+  claim before Meter.new(given) { given == budget and Meter.new never called }
+  claim (fails OutOfBudget) == (Meter.spend failed _)
+
   if size == 0 { fail BadRow.too_short }
 
   var meter = Meter.new(budget), found = List<SteadyRing>()

@@ -30,6 +30,9 @@ pub fn Rule.predecessors(
     }
   }
 
+  claim before Meter.new(given) { given == budget and Meter.new never called }
+  claim (fails OutOfBudget) == (Meter.spend failed _)
+
   @check_row(target, edges)
   var meter = Meter.new(budget)
   var rows = @list_predecessors(target, edges, limit, edit meter)
@@ -49,6 +52,9 @@ pub fn Rule.can_reach(self, target: [u8], edges: Edges, budget: Size = default_b
   claim if succeeds {
     result == any row: Row { @leads_to(row, target, edges) }
   }
+
+  claim before Meter.new(given) { given == budget and Meter.new never called }
+  claim (fails OutOfBudget) == (Meter.spend failed _)
 
   rows = @predecessors(target, edges, limit: 1, budget: budget)
   not rows.is_empty()

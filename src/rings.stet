@@ -21,6 +21,9 @@ pub fn Rule.still_rings(
     }
   }
 
+  claim before Meter.new(given) { given == budget and Meter.new never called }
+  claim (fails OutOfBudget) == (Meter.spend failed _)
+
   @shifting_rings(size, 0, limit, budget)
 }
 
@@ -44,6 +47,9 @@ pub fn Rule.shifting_rings(
       if ring.size == size and @shifts(ring, shift) { result.has(ring) }
     }
   }
+
+  claim before Meter.new(given) { given == budget and Meter.new never called }
+  claim (fails OutOfBudget) == (Meter.spend failed _)
 
   if size == 0 { fail BadRow.too_short }
 

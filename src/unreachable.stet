@@ -54,6 +54,9 @@ pub fn Rule.shortest_unreachable(
     }
   }
 
+  claim before Meter.new(given) { given == budget and Meter.new never called }
+  claim (fails OutOfBudget) == (Meter.spend failed _)
+
   var meter = Meter.new(budget)
   @find_shortest(limit, edit meter).sorted()
 }
