@@ -53,6 +53,9 @@ pub fn Rule.can_reach(self, target: [u8], edges: Edges, budget: Size = default_b
     result == any row: Row { @leads_to(row, target, edges) }
   }
 
+  claim if succeeds { result == (@predecessor_count(target, edges) > 0) }
+  claim (fails BadRow) == not @accepts(target, edges)
+
   claim before Meter.new(given) { given == budget and Meter.new never called }
   claim (fails OutOfBudget) == (Meter.spend failed _)
 
