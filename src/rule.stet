@@ -61,6 +61,14 @@ pub fn Rule.new(symbols: Int, width: Int, table: [u8], left: Int? = none) -> Rul
     result.symbols == symbols and result.width == width and result.table == table
   }
 
+  claim if succeeds { result.left == (left else ((width - 1) / 2)) }
+  claim succeeds
+    == (2 <= symbols <= 256
+      and width >= 1
+      and table.size == symbols.power(width)
+      and are_digits(table, symbols)
+      and not (left is some(cells) and (cells < 0 or cells >= width)))
+
   base = SymbolCount.of(symbols) else fail :symbol_count(symbols)
   if width < 1 { fail :width(width) }
   if symbols.checked_pow(width) != table.size { fail :table_size(table.size) }
@@ -81,6 +89,15 @@ pub fn Rule.from_function(
   left: Int? = none,
   budget: Size = default_budget,
 ) -> Rule fails BadRule | OutOfBudget {
+  claim if succeeds {
+    result.symbols == symbols
+      and result.width == width
+      and result.left == (left else ((width - 1) / 2))
+  }
+
+  claim (fails OutOfBudget)
+    == (2 <= symbols <= 256 and width >= 1 and symbols.power(width) * width > budget)
+
   base = SymbolCount.of(symbols) else fail BadRule.symbol_count(symbols)
   if width < 1 { fail BadRule.width(width) }
 
@@ -93,6 +110,9 @@ pub fn Rule.from_function(
 
 // Returns the rule of two symbols and three cells that has this Wolfram number, such as 30 or 110.
 pub fn Rule.elementary(number: u8) -> Rule {
+  claim result.symbols == 2 and result.width == 3 and result.left == 1
+  claim range_list(0, 8).sum(window => Int(result.table[window]) << window) == number
+
   table = List.filled_by(8, window => (number >> window) & 1)
   Rule.new(2, 3, table) catch _ { panic("any eight bits are a table") }
 }

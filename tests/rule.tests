@@ -55,6 +55,11 @@ test "a rule can be given as a function of its window" {
     == Rule.new(3, 2, [0, 0, 0, 1, 1, 1, 2, 2, 2], left: 1)
 }
 
+test "a function's table takes a step for each cell of each window" {
+  expect Rule.from_function(2, 3, _ => 0, budget: 24) == Rule.elementary(0)
+  expect Rule.from_function(2, 3, _ => 0, budget: 23) fails OutOfBudget { budget: 23 }
+}
+
 test "a function that makes no rule, or too large a one, is refused" {
   expect Rule.from_function(0, 3, _ => 0) fails BadRule.symbol_count(0)
   expect Rule.from_function(2, 0, _ => 0) fails BadRule.width(0)
