@@ -93,6 +93,7 @@ These hold for every rule and every kind of edges, whenever the call returns an 
 - Every listed ring has the size that was asked for, and stays still or shifts as it's said to. For a shift that's further than the window reaches, that's because each candidate is checked on every call.
 - `still_rings` and `shifting_rings` list every such ring, once each and in order, unless they reach your limit.
 - `steady_rings` lists every ring that stays still or shifts by any amount, once each and in order, as its first rotation. Its shift is its smallest, and its period is right.
+- No call panics, though one can still run out of memory.
 
 ## What's only tested
 
@@ -100,5 +101,3 @@ Most of the tests compare the package with a model that tries every row, for all
 
 - A search reports a budget that's too small, and finishes if it has enough.
 - `Rule.elementary` and `Rule.from_function` make the right table, a window is placed as described, and rows convert to and from text.
-
-Some indexes and sums are checked at run time, so it isn't proved that a call never panics.

@@ -34,6 +34,7 @@ pub fn NodeSet.has(self, node: Size) -> Bool {
 
 // This takes the condition so as not to branch on it, since in a search it's as good as random.
 pub fn NodeSet.add_if(edit self, node: Size, condition: Bool) {
+  proved require node / 64 < @word_count()
   claim every other: Size {
     @has(other) == ((old self).has(other) or (other == node and condition))
   }

@@ -23,10 +23,17 @@ pub spec fn digits(number: Int, base: Base, size: Int) -> [u8] {
 }
 
 pub fn number_of(cells: [u8], base: Base) -> Int {
+  proved require are_digits(cells, base), base.power(cells.size) <= Int.max_value()
   claim result == value(cells, base)
 
   var number = 0
-  for cell in cells { number = number * base + cell }
+  for at, cell in cells {
+    invariant number == value(cells[..at], base)
+
+    proof power_grows_with_exponent(base, at + 1, cells.size)
+    prove number * base + cell == value(cells[..at + 1], base)
+    number = number * base + cell
+  }
 
   number
 }
@@ -43,6 +50,13 @@ pub fn digits_of(number: Size, base: Base, size: Size) -> List<u8> {
   }
 
   cells
+}
+
+pub proof fn power_exceeds_exponent(base: Base, size: Int) {
+  require size >= 0
+  claim base.power(size) > size
+
+  if size > 0 { power_exceeds_exponent(base, size - 1) }
 }
 
 pub proof fn value_of_digits(number: Int, base: Base, size: Int) {

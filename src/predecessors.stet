@@ -107,7 +107,8 @@ fn Rule.list_predecessors(
     }
 
     wanted = min(counts.layers[target.size][start], limit - rows.size)
-    meter.spend(target.size * @symbols + @width, times: wanted)
+    meter.spend(target.size * @symbols, times: wanted)
+    meter.spend(@width, times: wanted)
     spec before = cost.steps()
     for rank in 0..wanted {
       invariant cost.steps() <= before + 10 * rank * (target.size * @symbols + @width)
@@ -209,6 +210,8 @@ fn Rule.choose_link(self, node: Size, at: Size, counts: WalkCounts, edit to_skip
 
   later = counts.layers[counts.labels.size - 1 - at]
   for symbol, link in @links[node] {
+    invariant to_skip == old to_skip - @walks_below(node, symbol, counts.labels[at..], counts.goal)
+
     if link.label != counts.labels[at] { continue }
     if to_skip < later[link.to] { return u8(symbol) }
     to_skip -= later[link.to]

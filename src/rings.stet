@@ -227,7 +227,7 @@ fn Rule.grow_ring(self, guess: Size, size: Size, source: Size) -> Row? {
 }
 
 fn Rule.does_copy(self, ring: [u8], source: Size) -> Bool {
-  require ring.size > 0, ring.all(cell => cell < @symbols)
+  proved require ring.size > 0, are_digits(ring, @symbols)
   claim result == @copies(ring, source)
   claim cost.steps() <= 8 * ring.size * @width
 

@@ -77,6 +77,7 @@ pub fn Rule.new(symbols: Int, width: Int, table: [u8], left: Int? = none) -> Rul
   cells_on_left = left else ((width - 1) / 2)
   if not (0 <= cells_on_left < width) { fail :cell_outside_window }
 
+  proof numbering.power_exceeds_exponent(base, width)
   Rule { symbols: base, width, left: cells_on_left, table, links: link_windows(base, table) }
 }
 
@@ -132,6 +133,8 @@ pub fn Rule.step(self, row: [u8], edges: Edges) -> Row fails BadRow {
 
 // Looks up the window that starts at `at`.
 fn Rule.next_symbol(self, strip: [u8], at: Size) -> u8 {
+  proved require at + @width <= strip.size, are_digits(strip, @symbols)
+
   @table[number_of(strip[at..at + @width], @symbols)]
 }
 
