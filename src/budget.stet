@@ -16,7 +16,11 @@ pub OutOfBudget is Shown {
 // It can't be copied, since work that was paid for from a copy would be free.
 pub unique type Meter { budget: Size, steps_left: Size }
 
-pub fn Meter.new(budget: Size) -> Meter { Meter { budget, steps_left: budget } }
+pub fn Meter.new(budget: Size) -> Meter {
+  claim result.budget == budget and result.steps_left == budget
+
+  Meter { budget, steps_left: budget }
+}
 
 pub fn Meter.spend(edit self, steps: Size, times: Size = 1) fails OutOfBudget {
   claim fails == (steps * times > old @steps_left)
