@@ -122,6 +122,7 @@ fn period_of_first_rotation(ring: [u8]) -> Size? {
 
   var period: Size = 1
   for at in 1..ring.size {
+    // The cells so far repeat with this period, and could still begin a first rotation.
     invariant is_scanned(ring, at, period)
 
     proof scan_goes_on(ring, at, period)

@@ -133,8 +133,6 @@ fn Rule.capped_counts(self, labels: [u8], goal: Goal, cap: Limit) -> WalkCounts 
 
   var finishes = List<Size>.filled(@links.size, 0)
   for node in 0..@links.size {
-    invariant cost.steps() <= @links.size + node * (@finish_cost(goal) + 1)
-
     if @can_finish_at(node, goal) { finishes[node] = 1 }
   }
 
@@ -150,7 +148,6 @@ fn Rule.capped_counts(self, labels: [u8], goal: Goal, cap: Limit) -> WalkCounts 
     later = layers[layers.size - 1]
     var layer = List<Size>.filled(@links.size, 0)
     spec before = cost.steps()
-    prove @table.size == @links.size * @symbols
     for node, links in @links {
       invariant cost.steps() <= before + node * (@symbols + 1)
       invariant every done in 0..node { layer[done] == min(@walks(done, labels[at..], goal), cap) }

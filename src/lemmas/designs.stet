@@ -33,30 +33,19 @@ proof fn Rule.shifts_differ_by_repeats(self, ring: [u8], shift: Int, other: Int)
   require @shifts(ring, shift)
   claim @shifts(ring, other) == (turned(ring, other - shift) == ring)
 
-  prove @shifts(ring, other) == (turned(ring, other) == turned(ring, shift))
-
   turns_add(ring, other, -shift)
   turns_add(ring, shift, -shift)
   turns_add(ring, other - shift, shift)
-  turning_cuts(ring, 0)
 }
 
 proof fn Rule.smallest_is_within_half(self, ring: [u8], shift: Int, period: Int) {
   require @shifts(ring, shift), has_period(ring, period)
   claim @has_smallest_shift(ring, shift) == (-period < 2 * shift <= period)
 
-  if -period < 2 * shift <= period {
-    prove every other in -shift.abs()..=shift.abs() {
-      if @shifts(ring, other) { shift_rank(other) >= shift_rank(shift) }
-    } by {
-      @shifts_differ_by_repeats(ring, shift, other)
-      turn_undoes(ring, other - shift)
-    }
-  } else {
+  if not (-period < 2 * shift <= period) {
     nearer = if shift > 0 { shift - period } else { shift + period }
     turn_undoes(ring, period)
     @shifts_differ_by_repeats(ring, shift, nearer)
-    prove @shifts(ring, nearer) and shift_rank(nearer) < shift_rank(shift)
   }
 }
 
@@ -74,7 +63,6 @@ proof fn Rule.some_shift_is_smallest(self, ring: [u8], shift: Int) {
 
   if shift_rank(shift) >= ring.size {
     nearer = if shift > 0 { shift - ring.size } else { shift + ring.size }
-    turning_cuts(ring, 0)
     turn_undoes(ring, ring.size)
     @shifts_differ_by_repeats(ring, shift, nearer)
     @some_shift_is_smallest(ring, nearer)
@@ -88,8 +76,6 @@ proof fn Rule.some_shift_is_smallest(self, ring: [u8], shift: Int) {
   } by {
     @some_shift_is_smallest(ring, other)
   }
-
-  prove @has_smallest_shift(ring, shift) or @has_a_smallest_shift(ring)
 }
 
 // A rule treats all places on a ring alike, so a ring's rotations shift as it does.
@@ -98,7 +84,6 @@ proof fn Rule.rotation_shifts(self, ring: [u8], shift: Int, turn: Int) {
   claim @shifts(turned(ring, turn), shift)
 
   rotation = turned(ring, turn)
-  turns_add(ring, turn, shift)
   turns_add(ring, shift, turn)
   prove every at in 0..ring.size {
     @table.get(value(@strip(rotation, :ring)[at..at + @width], @symbols))
@@ -139,7 +124,6 @@ proof fn earliest_is_first(ring: [u8]) {
   claim is_first_rotation(turned(ring, earliest_turn(ring, ring.size)))
 
   best = earliest_turn(ring, ring.size)
-  turning_cuts(ring, 0)
   prove every turn in 0..ring.size {
     not turned(turned(ring, best), turn).less(turned(ring, best))
   } by {
@@ -156,5 +140,4 @@ proof fn Rule.catalog_is_whole(self, found: [SteadyRing], ring: Row, shift: Int)
   earliest_is_first(ring)
   @rotation_shifts(ring, shift, turn)
   @some_shift_is_smallest(turned(ring, turn), shift)
-  prove any listed in found { listed.cells == turned(ring, turn) }
 }

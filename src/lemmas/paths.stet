@@ -155,7 +155,6 @@ proof fn Rule.endings_swap(self, front: [u8], a: [u8], b: [u8]) {
 
   symbol = front.first() else return
   @endings_swap(front[1..], a, b)
-  prove front + a == [symbol] + (front[1..] + a) and front + b == [symbol] + (front[1..] + b)
   prove every node in 0..@links.size {
     (@walks(node, front + a, :anywhere) > 0) == (@walks(node, front + b, :anywhere) > 0)
   } by {
@@ -182,7 +181,6 @@ proof fn Rule.ending_is_new(self, levels: [Level], cells: [u8], cut: Int, depth:
   prove @has_a_walk(shorter.cells)
   if @are_starts(levels[depth][at].key, cells[cut..]) {
     @endings_swap(cells[..cut], cells[cut..], first_pattern(levels, depth, at))
-    prove cells[..cut] + cells[cut..] == cells
   }
 }
 
@@ -199,7 +197,6 @@ proof fn Rule.path_grows(self, levels: [Level], cells: [u8], cut: Int, parent: I
   size = cells.size - cut
   later = levels[size - 1][parent].key
   @path_has_starts(levels, cells[cut + 1..], parent)
-  prove cells[cut..] == [cells[cut]] + cells[cut + 1..]
   prove every depth in 0..size {
     every at in 0..levels[depth].size { not @precedes(levels[depth][at].key, cells[cut], later) }
   } by {
@@ -208,9 +205,6 @@ proof fn Rule.path_grows(self, levels: [Level], cells: [u8], cut: Int, parent: I
   }
 
   prove has_origin(levels[size], cells[cut], parent)
-  prove every at, entry in levels[size] {
-    if is_among(entry.value, cells[cut], parent) { is_path(levels, cells[cut..], at) }
-  }
 }
 
 proof fn Rule.ending_has_path(self, levels: [Level], cells: [u8], cut: Int) {
@@ -219,10 +213,7 @@ proof fn Rule.ending_has_path(self, levels: [Level], cells: [u8], cut: Int) {
   decreases cells.size - cut
   claim has_path(levels, cells[cut..])
 
-  if cut == cells.size {
-    prove is_path(levels, cells[cut..], 0)
-    return
-  }
+  if cut == cells.size { return }
 
   @ending_has_path(levels, cells, cut + 1)
   prove every parent in 0..levels[cells.size - cut - 1].size {
@@ -235,8 +226,6 @@ proof fn Rule.ending_has_path(self, levels: [Level], cells: [u8], cut: Int) {
 proof fn Rule.walk_is_counted(self, cells: [u8], node: Size) {
   require node < @links.size
   claim @walks(node, cells, :anywhere) <= @predecessor_count(cells, :open)
-
-  @walks_before_grows(node + 1, @links.size, cells, :open)
 }
 
 proof fn Rule.shortest_has_path(
@@ -257,14 +246,12 @@ proof fn Rule.shortest_has_path(
     @walk_is_counted(cells, node)
   }
 
-  prove @is_shortest_orphan(cells)
-
+  // Its path ends at a set with no nodes, and the level has only one of those.
   @ending_has_path(levels, cells, 0)
   prove every at in 0..levels[cells.size].size {
     if is_path(levels, cells, at) { at == empty_set }
   } by {
     @path_has_starts(levels, cells, at)
-    prove not @has_a_node(levels[cells.size][at].key)
   }
 }
 

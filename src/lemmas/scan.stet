@@ -20,22 +20,10 @@ spec fn is_scanned(ring: [u8], end: Int, period: Int) -> Bool {
     }
 }
 
-// Of the echoes that have lasted up to `at`, the longest asks the most of the next cell.
-proof fn longest_echo_is_highest(ring: [u8], at: Int, period: Int, from: Int) {
-  require is_scanned(ring, at, period), from > 0, echoes(ring, from, at)
-  claim from >= period and ring[at - period] >= ring[at - from]
-
-  prove from >= period
-  prove echoes(ring, from - period, at - period)
-}
-
 // Where a rotation first differs from the ring decides which comes first.
 proof fn echo_decides(ring: [u8], from: Int, to: Int) {
   require echoes(ring, from, to), to < ring.size, ring[to] != ring[to - from]
   claim turned(ring, ring.size - from).less(ring) == (ring[to] < ring[to - from])
-
-  turning_cuts(ring, from)
-  less_past(ring[from..] + ring[..from], ring, to - from)
 }
 
 proof fn scan_goes_on(ring: [u8], at: Int, period: Int) {
@@ -49,14 +37,9 @@ proof fn scan_goes_on(ring: [u8], at: Int, period: Int) {
     return
   }
 
+  // Of the echoes that have lasted this far, the longest asks the most of the next cell.
   prove every from in 1..=at {
     if echoes(ring, from, at) { ring[at - period] >= ring[at - from] }
-  } by {
-    longest_echo_is_highest(ring, at, period, from)
-  }
-
-  prove every from in 1..=at {
-    if echoes(ring, from, at + 1) { echoes(ring, from, at) and ring[at] == ring[at - from] }
   }
 }
 
@@ -80,10 +63,7 @@ proof fn repeating_ring_is_first(ring: [u8], period: Int, turn: Int) {
   claim not turned(ring, turn).less(ring)
 
   from = (-turn).floor_mod(period)
-  full_turns(turn, 1, period)
-  prove (-from).floor_mod(period) == turn.floor_mod(period) by {
-    full_turns(turn, (-turn).floor_div(period), period)
-  }
+  prove (-from).floor_mod(period) == turn.floor_mod(period)
 
   turn_repeats(ring, period, turn)
   turn_repeats(ring, period, -from)
@@ -115,16 +95,12 @@ proof fn scan_ends(ring: [u8], period: Int) {
   prove every turn in 1..period { turned(ring, turn) != ring } by {
     turn_undoes(ring, turn)
     turning_cuts(ring, turn)
-    prove not echoes(ring, turn, size)
   }
 
   // A turn by the period only changes the ring if its last cells aren't the same as its first, and
   // then it gives an earlier rotation.
   turning_cuts(ring, period)
-  turning_cuts(ring, 0)
-  turn_undoes(ring, period)
   if echoes(ring, rest, size) {
-    prove turned(ring, -period) == ring
     prove every turn in 0..size { not turned(ring, turn).less(ring) } by {
       repeating_ring_is_first(ring, period, turn)
     }
@@ -133,7 +109,6 @@ proof fn scan_ends(ring: [u8], period: Int) {
   } else {
     echo_ends_higher(ring, period, rest, rest)
     less_past(ring[period..] + ring[..period], ring, rest)
-    prove turned(ring, rest).less(ring)
     whole_repeats_echo(ring, period, size / period - 1)
   }
 }

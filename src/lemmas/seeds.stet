@@ -41,15 +41,6 @@ proof fn Rule.seed_is_grown(self, ring: [u8], source: Size) {
   }
 
   numbering.digits_of_value(@seed(ring, source), @symbols)
-  prove every other: Row {
-    if other.size == ring.size
-        and @copies(other, source)
-        and @guess_for(other, source) == @guess_for(ring, source) {
-      @seed(other, source) == @seed(ring, source)
-    }
-  } by {
-    numbering.digits_of_value(@seed(other, source), @symbols)
-  }
 }
 
 // What the table gives for the window that starts at `from`, which mustn't go round the ring.
@@ -84,7 +75,6 @@ proof fn Rule.grows_forward(self, ring: [u8], source: Size, at: Size) {
     }
   } by {
     @window_gives_source(other, source, at)
-    prove other[at..at + @width] == ring[at..at + @width]
   }
 }
 
@@ -106,6 +96,5 @@ proof fn Rule.grows_backward(self, ring: [u8], source: Size, at: Size) {
     }
   } by {
     @window_gives_source(other, source, from)
-    prove other[from..from + @width] == ring[from..from + @width]
   }
 }

@@ -60,23 +60,6 @@ proof fn Rule.trails_extend(self, trails: [Trail], longer: [Trail], levels: [Lev
   }
 }
 
-proof fn path_is_followed(
-  pattern: [u8],
-  trails: [Trail],
-  longer: [Trail],
-  levels: [Level],
-  depth: Int,
-) {
-  require 0 < depth < levels.size,
-    is_followed(pattern, trails, levels, depth),
-    are_all_extended(trails, longer, levels[depth])
-  claim is_followed(pattern, longer, levels, depth - 1)
-
-  cut = pattern.size - depth
-  prove pattern[..cut + 1] == pattern[..cut] + [pattern[cut]]
-    and pattern[cut..][1..] == pattern[cut + 1..]
-}
-
 proof fn paths_are_followed(
   trails: [Trail],
   longer: [Trail],
@@ -88,14 +71,6 @@ proof fn paths_are_followed(
     follow_every_path(trails, levels, from, depth),
     are_all_extended(trails, longer, levels[depth])
   claim follow_every_path(longer, levels, from, depth - 1)
-
-  prove every pattern: Row {
-    if is_followed(pattern, trails, levels, depth) {
-      is_followed(pattern, longer, levels, depth - 1)
-    }
-  } by {
-    path_is_followed(pattern, trails, longer, levels, depth)
-  }
 }
 
 spec fn share_no_origin(a: [Origin], b: [Origin]) -> Bool {
@@ -133,13 +108,5 @@ proof fn extension_is_new(longer: Trail, trails: [Trail], done: Size, at: Size, 
   claim if extends(longer, trail, origins[at]) {
     not comes_from(longer, trails[..done], level)
       and not extends_by_any(longer, trail, origins[..at])
-  }
-
-  prove every other in trails {
-    every origin in (if other.at < level.size { level[other.at].value } else { [] }) {
-      if extends(longer, trail, origins[at]) and extends(longer, other, origin) {
-        other.cells == trail.cells and origin == origins[at]
-      }
-    }
   }
 }

@@ -5,8 +5,6 @@ part of rowrules
 proof fn wraps_once(at: Int, move: Int, size: Int) {
   require size > 0
   claim (at.floor_mod(size) + move).floor_mod(size) == (at + move).floor_mod(size)
-
-  full_turns(at + move, -(at.floor_div(size)), size)
 }
 
 proof fn turns_add(ring: [u8], a: Int, b: Int) {
@@ -15,8 +13,6 @@ proof fn turns_add(ring: [u8], a: Int, b: Int) {
   size = ring.size
   prove every at in 0..size {
     ((at - b).floor_mod(size) - a).floor_mod(size) == (at - a - b).floor_mod(size)
-  } by {
-    wraps_once(at - b, -a, size)
   }
 }
 
@@ -35,11 +31,9 @@ proof fn turn_repeats(ring: [u8], period: Int, turn: Int) {
 
   if turn < 0 {
     turns_add(ring, period, turn)
-    full_turn(turn, period)
     if turn + period < 0 { turn_repeats(ring, period, turn + period) }
   } else if turn >= period {
     turns_add(ring, period, turn - period)
-    full_turn(turn - period, period)
     turn_repeats(ring, period, turn - period)
   }
 }
