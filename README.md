@@ -83,21 +83,27 @@ The package links windows that overlap (src/overlap.stet), so counting makes one
 
 ## What's proved
 
-These hold for every rule and every kind of edges, whenever the call returns an answer.
+These hold for every rule and every kind of edges, whenever the call returns an answer. A list that has reached your limit may leave rows out.
 
-- Every listed predecessor steps to the target exactly, and none is listed twice.
-- The full list has every predecessor, and the count equals its length (proved.stet).
+- Every listed predecessor steps to the target exactly. The full list has them all, and the count equals its length.
 - `can_reach` is false exactly when the target has no predecessor.
-- A pattern from `shortest_unreachable` has no predecessor, and every shorter pattern has a count above zero. If the list is empty, so does every pattern. None of the shortest is left out, unless the list reaches your limit.
-- Lists of rows are in dictionary order, with none twice and no more than your limit.
-- Every listed ring has the size that was asked for, and stays still or shifts as it's said to. For a shift that's further than the window reaches, that's because each candidate is checked on every call.
-- `still_rings` and `shifting_rings` list every such ring, once each and in order, unless they reach your limit.
-- `steady_rings` lists every ring that stays still or shifts by any amount, once each and in order, as its first rotation. Its shift is its smallest, and its period is right.
-- No call panics, though one can still run out of memory.
+- `shortest_unreachable` lists all the shortest patterns that have no predecessor, and no others. Its list is empty only if every pattern can arise.
+- `still_rings` and `shifting_rings` list all the rings of that size that stay still or shift that far, and no others. For a shift that's further than the window reaches, "no others" is because each candidate is checked on every call.
+- Those lists are in dictionary order, with no row twice and no more than your limit.
+- `steady_rings` lists every ring of that size that stays still or shifts by any amount, and no others, with the same check. Each is there once, as its first rotation, with its smallest shift and its period. They're in order of shift, and then in dictionary order.
+
+These are about every call:
+
+- A search has just the budget that you gave it, and fails with `OutOfBudget` exactly when that runs out.
+- The work of finding rows, rings or patterns is at most 20 times the steps that are taken from the budget, apart from some setting up, which depends only on the sizes of the rule and the target. That's by Stet's own count of loop passes and copies, which assumes that hash lookups are quick. It doesn't cover sorting the answer, or picking out each ring's first rotation in `steady_rings`, and it isn't a limit in seconds or bytes.
+- `Rule.new` accepts exactly the rules that make sense, and places the window as described. `Rule.elementary` makes the table that the number stands for.
+- The package never panics, though it can run out of memory, and a function that you give to `Rule.from_function` could panic.
+
+proved.stet restates the main ones in terms of the calls themselves, such as `step`. The lemmas are in src/lemmas/.
 
 ## What's only tested
 
-Most of the tests compare the package with a model that tries every row, for all 256 elementary rules and for random rules of up to three symbols and four cells.
-
-- A search reports a budget that's too small, and finishes if it has enough.
-- `Rule.elementary` and `Rule.from_function` make the right table, a window is placed as described, and rows convert to and from text.
+- A search finishes if it has a fair budget. The proofs would let one charge too much.
+- `Rule.from_function` makes the right table. Its budget and its window's place are only proved for the functions that the benchmark gives it.
+- Rows convert to and from text, and a refusal names the right reason and cell.
+- The proofs' own meaning of a step and of a shift is the one on this page. For that, the tests compare the package with a separate model that tries every row, for all 256 elementary rules and for random rules of up to three symbols and four cells.

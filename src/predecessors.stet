@@ -75,7 +75,6 @@ fn Rule.list_predecessors(
   claim if succeeds { @are_in_position(result, target, edges) }
 
   // All the work is paid for, apart from finding which nodes a walk can start and finish at.
-
   claim meter.paid_since(old meter) >= 0
   claim cost.steps() <= 10 * meter.paid_since(old meter) + 10 * @links.size * @width + target.size
 

@@ -61,6 +61,7 @@ pub fn Rule.shortest_unreachable(
   @find_shortest(limit, edit meter).sorted()
 }
 
+// Returns the same patterns, in no particular order.
 fn Rule.find_shortest(self, limit: Limit, edit meter: Meter) -> List<Row> fails OutOfBudget {
   claim if succeeds { @are_the_shortest(result, limit) }
 
