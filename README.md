@@ -97,7 +97,7 @@ These are about every call:
 - A search has just the budget that you gave it, and fails with `OutOfBudget` exactly when that runs out.
 - The work of finding rows, rings or patterns is at most 20 times the steps that are taken from the budget, apart from some setting up, which depends only on the sizes of the rule and the target. That's by Stet's own count of loop passes and copies, which assumes that hash lookups are quick. It doesn't cover sorting the answer, or picking out each ring's first rotation in `steady_rings`, and it isn't a limit in seconds or bytes.
 - `Rule.new` accepts exactly the rules that make sense, and places the window as described. `Rule.elementary` makes the table that the number stands for.
-- The package never panics, though it can run out of memory, and a function that you give to `Rule.from_function` could panic.
+- No call panics, though one can run out of memory. That isn't proved of `Rule.from_function`, which runs your code.
 
 proved.stet restates the main ones in terms of the calls themselves, such as `step`. The lemmas are in src/lemmas/.
 

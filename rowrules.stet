@@ -9,8 +9,6 @@
 
 pub module
 
-must not panic
-
 part src/rule, src/edges, src/text, src/overlap
 part src/count, src/predecessors, src/unreachable, src/rings, src/catalog
 part src/lemmas/walks, src/lemmas/strips, src/lemmas/ranks, src/lemmas/starts, src/lemmas/shifts

@@ -16,6 +16,7 @@ pub data SteadyRing {
 // They're in order of shift (0, 1, -1, 2 and so on), and then in dictionary order.
 pub fn Rule.steady_rings(self, size: Size, budget: Size = default_budget) -> List<SteadyRing>
     fails BadRow | OutOfBudget {
+  claim never panics
   claim (fails BadRow) == (size == 0)
   claim if succeeds {
     every ring in result { ring.cells.size == size and @describes(ring) }

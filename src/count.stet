@@ -5,6 +5,7 @@ part of rowrules
 // Returns exactly how many rows step to `target`. For each of the target's cells, this makes at
 // most one addition for each entry of the table. A ring repeats that `symbols ^ (width - 1)` times.
 pub fn Rule.count_predecessors(self, target: [u8], edges: Edges) -> big.Nat fails BadRow {
+  claim never panics
   claim succeeds == @accepts(target, edges)
   claim if succeeds { result.value() == @predecessor_count(target, edges) }
   claim if succeeds and result.value() == 0 { @has_no_predecessor(target, edges) }

@@ -14,6 +14,7 @@ pub fn Rule.predecessors(
   limit: Limit = no_limit,
   budget: Size = default_budget,
 ) -> List<Row> fails BadRow | OutOfBudget {
+  claim never panics
   claim (fails BadRow) == not @accepts(target, edges)
   claim if succeeds {
     every row in result { @leads_to(row, target, edges) }
@@ -49,6 +50,7 @@ pub fn Rule.predecessors(
 // Returns whether any row steps to `target`.
 pub fn Rule.can_reach(self, target: [u8], edges: Edges, budget: Size = default_budget) -> Bool
     fails BadRow | OutOfBudget {
+  claim never panics
   claim if succeeds {
     result == any row: Row { @leads_to(row, target, edges) }
   }

@@ -9,6 +9,7 @@ pub fn Rule.still_rings(
   limit: Limit = no_limit,
   budget: Size = default_budget,
 ) -> List<Row> fails BadRow | OutOfBudget {
+  claim never panics
   claim (fails BadRow) == (size == 0)
   claim if succeeds {
     every ring in result { ring.size == size and @leads_to(ring, ring, :ring) }
@@ -36,6 +37,7 @@ pub fn Rule.shifting_rings(
   limit: Limit = no_limit,
   budget: Size = default_budget,
 ) -> List<Row> fails BadRow | OutOfBudget {
+  claim never panics
   claim (fails BadRow) == (size == 0)
   claim if succeeds {
     every ring in result { ring.size == size and @shifts(ring, shift) }

@@ -57,6 +57,7 @@ BadRow is Shown {
 // Makes a rule from its table, which has an entry for each window in dictionary order. Unless
 // `left` is given, the window is centered, and an even one has its extra cell on the right.
 pub fn Rule.new(symbols: Int, width: Int, table: [u8], left: Int? = none) -> Rule fails BadRule {
+  claim never panics
   claim if succeeds {
     result.symbols == symbols and result.width == width and result.table == table
   }
@@ -111,6 +112,7 @@ pub fn Rule.from_function(
 
 // Returns the rule of two symbols and three cells that has this Wolfram number, such as 30 or 110.
 pub fn Rule.elementary(number: u8) -> Rule {
+  claim never panics
   claim result.symbols == 2 and result.width == 3 and result.left == 1
   claim range_list(0, 8).sum(window => Int(result.table[window]) << window) == number
 
@@ -121,6 +123,7 @@ pub fn Rule.elementary(number: u8) -> Rule {
 // Returns the next row. It's as long as this one, except that with open edges it only has the cells
 // whose whole window is known, which is `width - 1` fewer.
 pub fn Rule.step(self, row: [u8], edges: Edges) -> Row fails BadRow {
+  claim never panics
   claim succeeds == (@accepts(row, edges) and (edges is not :open or row.size >= @width))
   claim if succeeds { @leads_to(row, result, edges) }
 

@@ -7,6 +7,8 @@ pub const default_alphabet = "0123456789abcdefghijklmnopqrstuvwxyz"
 
 // Reads a row such as "01010". It fails at the first character that stands for no symbol.
 pub fn parse_row(text: Str, alphabet: Str = default_alphabet) -> Row fails BadRow {
+  claim never panics
+
   letters = alphabet.char_list()
   var row = Row()
   for at, letter in text.char_list() {
@@ -19,6 +21,8 @@ pub fn parse_row(text: Str, alphabet: Str = default_alphabet) -> Row fails BadRo
 
 // Writes a row. It fails at the first cell that the alphabet has no character for.
 pub fn format_row(row: [u8], alphabet: Str = default_alphabet) -> Text fails BadRow {
+  claim never panics
+
   letters = alphabet.char_list()
   var text = ""
   for at, cell in row {

@@ -25,6 +25,7 @@ pub fn Rule.shortest_unreachable(
   limit: Limit = no_limit,
   budget: Size = default_budget,
 ) -> List<Row> fails OutOfBudget {
+  claim never panics
   claim if succeeds {
     every pattern in result {
       @accepts(pattern, :open) and @has_no_predecessor(pattern, :open)
@@ -211,10 +212,16 @@ fn Rule.starts_by_symbol(self, later: NodeSet) -> List<NodeSet> {
   var sets = List.filled(@symbols, NodeSet.new(@links.size))
   for node, links in @links {
     invariant @are_filled_up_to(sets, later, node, 0)
+
+    // A set that has gained no node is untouched, so all the empty ones are equal.
+    invariant every set in sets { @has_a_node(set) or set.is_blank(@links.size) }
     invariant cost.steps() <= @symbols * (@links.size + 8) + node * (@symbols + 1)
 
     for at, link in links {
       invariant @are_filled_up_to(sets, later, node, at)
+
+      // The same goes for each link.
+      invariant every set in sets { @has_a_node(set) or set.is_blank(@links.size) }
 
       sets[link.label].add_if(node, later.has(link.to))
     }
