@@ -95,7 +95,8 @@ These hold for every rule and every kind of edges, whenever the call returns an 
 These are about every call:
 
 - A search has just the budget that you gave it, and fails with `OutOfBudget` exactly when that runs out.
-- The work of finding rows, rings or patterns is at most 20 times the steps that are taken from the budget, apart from some setting up, which depends only on the sizes of the rule and the target. That's by Stet's own count of loop passes and copies, which assumes that hash lookups are quick. It doesn't cover sorting the answer, or picking out each ring's first rotation in `steady_rings`, and it isn't a limit in seconds or bytes.
+- A search pays for what it writes, so its answer never has more cells than its budget. It also pays a set price for each pass over the table, each predecessor that it builds, each ring that it guesses and each set of patterns that it extends.
+- The search for unreachable patterns always ends.
 - `Rule.new` accepts exactly the rules that make sense, and places the window as described. `Rule.elementary` makes the table that the number stands for.
 - No call panics, though one can run out of memory. That isn't proved of `Rule.from_function`, which runs your code.
 
@@ -107,3 +108,5 @@ proved.stet restates the main ones in terms of the calls themselves, such as `st
 - `Rule.from_function` makes the right table. Its budget and its window's place are only proved for the functions that the benchmark gives it.
 - Rows convert to and from text, and a refusal names the right reason and cell.
 - The proofs' own meaning of a step and of a shift is the one on this page. For that, the tests compare the package with a separate model that tries every row, for all 256 elementary rules and for random rules of up to three symbols and four cells.
+
+That the prices match the real time and memory is neither proved nor tested, but only measured by the benchmark. Checking the target, finding where a border lets a row start and sorting the answer aren't charged for.

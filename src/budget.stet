@@ -2,9 +2,8 @@
 // for before it's done, so a budget limits memory too.
 //
 // Each search claims that it makes one Meter, with its caller's budget, and that it fails exactly
-// when that runs out. Each function that spends from a Meter claims that its `cost.steps()`, which
-// is Stet's own count of loop passes and copies, is within a small multiple of what it paid. So
-// work that goes unpaid loses a proof.
+// when that runs out. Each function that spends from a Meter claims that it has paid for every call
+// of the helpers that do its work, and for every cell that it returns.
 
 // The search stopped before it had an answer. This says nothing about the rule.
 pub data OutOfBudget { budget: Size }
@@ -14,7 +13,7 @@ pub OutOfBudget is Shown {
 }
 
 // It can't be copied, since work that was paid for from a copy would be free.
-pub unique type Meter { budget: Size, steps_left: Size }
+pub unique type Meter { budget: Size, pub readonly steps_left: Size }
 
 pub fn Meter.new(budget: Size) -> Meter {
   claim result.budget == budget and result.steps_left == budget

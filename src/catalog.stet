@@ -37,18 +37,21 @@ pub fn Rule.steady_rings(self, size: Size, budget: Size = default_budget) -> Lis
 
   claim before Meter.new(given) { given == budget and Meter.new never called }
   claim (fails OutOfBudget) == (Meter.spend failed _)
+  claim if succeeds { max(result.size, size) * size <= budget }
 
   if size == 0 { fail BadRow.too_short }
 
   var meter = Meter.new(budget), found = List<SteadyRing>()
   for turn in 0..size {
     invariant @is_catalog(found, size, turn, [])
+    invariant max(found.size, turn) * size <= budget - meter.steps_left
 
     shift = if turn % 2 == 1 { (turn + 1) / 2 } else { -(turn / 2) }
     rings = @list_rings(size, shift, no_limit, edit meter)
     spec listed = rings
+    spec found_before = found.size
     for at, cells in take rings {
-      invariant @is_catalog(found, size, turn, listed[..at])
+      invariant @is_catalog(found, size, turn, listed[..at]) and found.size <= found_before + at
 
       period = period_of_first_rotation(cells) else continue
 

@@ -1,7 +1,5 @@
 // A set of a graph's nodes, with a bit for each. Unlike a bitset.BitSet, it can be a Map's key.
 
-import cost
-
 pub type NodeSet { words: List<u64> }
 
 // Returns an empty set with room for the nodes below `nodes`.
@@ -11,7 +9,6 @@ pub fn NodeSet.new(nodes: Size) -> NodeSet {
   NodeSet { words: List.filled(nodes.ceil_div(64), 0) }
 }
 
-// What it costs to copy the set, or to look it up.
 pub spec fn NodeSet.word_count(self) -> Int { @words.size }
 
 // Whether this is just what `new` returns, and so is equal to any other set that is.
@@ -21,7 +18,6 @@ pub spec fn NodeSet.is_blank(self, nodes: Size) -> Bool {
 
 pub fn NodeSet.full(nodes: Size) -> NodeSet {
   claim every node in 0..nodes { result.has(node) }
-  claim result.word_count() == nodes.ceil_div(64) and cost.steps() <= 2 * nodes
 
   var set = NodeSet.new(nodes)
   for node in 0..nodes { set.add_if(node, true) }
@@ -47,7 +43,6 @@ pub fn NodeSet.add_if(edit self, node: Size, condition: Bool) {
 
 pub fn NodeSet.has_any_below(self, nodes: Size) -> Bool {
   claim result == any node in 0..nodes { @has(node) }
-  claim cost.steps() <= nodes
 
   for node in 0..nodes {
     if @has(node) { return true }

@@ -24,7 +24,6 @@ spec fn is_overlap_graph(links: [List<Link>], symbols: Int, table: [u8]) -> Bool
 
 fn link_windows(symbols: SymbolCount, table: [u8]) -> List<List<Link>> {
   claim result.size == table.size / symbols and is_overlap_graph(result, symbols, table)
-  claim cost.steps() <= 2 * table.size
 
   nodes = table.size / symbols
   List.filled_by(nodes, node => List.filled_by(symbols, symbol => {
@@ -36,7 +35,6 @@ fn link_windows(symbols: SymbolCount, table: [u8]) -> List<List<Link>> {
 // Returns where a walk from `start` has to finish, or none if no strip with these edges starts so.
 fn Rule.goal_from(self, start: Size, edges: Edges) -> Goal? {
   claim result == @goal(start, edges)
-  claim cost.steps() <= if edges is :border(_) { 3 * @width } else { 0 }
 
   match edges {
     :open => :anywhere
@@ -61,17 +59,12 @@ spec fn Rule.goal(self, start: Size, edges: Edges) -> Goal? {
 
 fn Rule.can_finish_at(self, node: Size, goal: Goal) -> Bool {
   claim result == @meets(node, goal)
-  claim cost.steps() <= @finish_cost(goal)
 
   match goal {
     :anywhere => true
     :at_node(wanted) => node == wanted
     :in_border(border) => digits_of(node, @symbols, @width - 1)[@left..].all(cell => cell == border)
   }
-}
-
-spec fn Rule.finish_cost(self, goal: Goal) -> Int {
-  if goal is :in_border(_) { 3 * @width } else { 0 }
 }
 
 spec fn Rule.meets(self, node: Int, goal: Goal) -> Bool {

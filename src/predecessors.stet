@@ -33,6 +33,7 @@ pub fn Rule.predecessors(
 
   claim before Meter.new(given) { given == budget and Meter.new never called }
   claim (fails OutOfBudget) == (Meter.spend failed _)
+  claim if succeeds { result.size * (target.size + @width) <= budget }
 
   @check_row(target, edges)
   var meter = Meter.new(budget)
@@ -76,9 +77,14 @@ fn Rule.list_predecessors(
   claim if succeeds { result.size == min(@predecessor_count(target, edges), limit) }
   claim if succeeds { @are_in_position(result, target, edges) }
 
-  // All the work is paid for, apart from finding which nodes a walk can start and finish at.
-  claim meter.paid_since(old meter) >= 0
-  claim cost.steps() <= 10 * meter.paid_since(old meter) + 10 * @links.size * @width + target.size
+  spec per_count = @table.size * target.size
+  spec per_row = target.size * @symbols + @width
+
+  claim meter.paid_since(old meter)
+    >= Rule.capped_counts.calls.size * per_count + Rule.nth_walk.calls.size * per_row
+  claim if succeeds {
+    meter.paid_since(old meter) >= result.size * (target.size + @width)
+  }
 
   var rows = List<Row>(), counts = WalkCounts { labels: target, goal: :anywhere, cap: limit }
   for start in 0..@links.size {
@@ -87,16 +93,9 @@ fn Rule.list_predecessors(
     invariant rows.size == min(@walks_before(start, target, edges), limit)
     invariant counts.labels == target and counts.cap == limit
     invariant counts.layers.size == 0 or @is_complete(counts)
-    invariant if counts.layers.size > 0 and edges is :border(border) {
-      counts.goal == :in_border(border)
-    }
-
-    invariant meter.paid_since(old meter) >= 0
-    invariant cost.steps()
-      <= 10 * meter.paid_since(old meter)
-        + 5 * start * @width
-        + target.size
-        + if counts.layers.size > 0 { 3 * @links.size * @width } else { 0 }
+    invariant meter.paid_since(old meter)
+      == Rule.capped_counts.calls.size * per_count + rows.size * per_row
+    invariant Rule.nth_walk.calls.size == rows.size
 
     if rows.size == limit { break }
 
@@ -110,10 +109,7 @@ fn Rule.list_predecessors(
     wanted = min(counts.layers[target.size][start], limit - rows.size)
     meter.spend(target.size * @symbols, times: wanted)
     meter.spend(@width, times: wanted)
-    spec before = cost.steps()
     for rank in 0..wanted {
-      invariant cost.steps() <= before + 10 * rank * (target.size * @symbols + @width)
-
       strip = @nth_walk(start, rank, counts)
       proof @walk_is_predecessor(strip, target, edges)
       rows.push(@trim(strip, edges))
@@ -130,27 +126,18 @@ type WalkCounts { labels: [u8], goal: Goal, cap: Limit, layers: List<List<Size>>
 fn Rule.capped_counts(self, labels: [u8], goal: Goal, cap: Limit) -> WalkCounts {
   claim result.labels == labels and result.goal == goal and result.cap == cap
   claim @is_complete(result)
-  claim cost.steps() <= 5 * @table.size * labels.size + @links.size * (@finish_cost(goal) + 3)
 
-  var finishes = List<Size>.filled(@links.size, 0)
-  for node in 0..@links.size {
-    if @can_finish_at(node, goal) { finishes[node] = 1 }
-  }
-
-  var layers: List<List<Size>> = [finishes]
+  var layers = List<List<Size>>()
+  layers.push(List.filled_by(@links.size, node => if @can_finish_at(node, goal) { 1 } else { 0 }))
   for at, label in reverse labels {
     invariant layers.size == labels.size - at + 1
-    invariant cost.steps()
-      <= 5 * @table.size * (labels.size - at) + @links.size * (@finish_cost(goal) + 3)
     invariant every n in 0..layers.size {
       @is_layer(layers[n], labels[labels.size - n..], goal, cap)
     }
 
     later = layers[layers.size - 1]
     var layer = List<Size>.filled(@links.size, 0)
-    spec before = cost.steps()
     for node, links in @links {
-      invariant cost.steps() <= before + node * (@symbols + 1)
       invariant every done in 0..node { layer[done] == min(@walks(done, labels[at..], goal), cap) }
 
       var count: Size = 0
@@ -176,7 +163,6 @@ fn Rule.nth_walk(self, start: Size, rank: Size, counts: WalkCounts) -> List<u8> 
   claim @yields(result, counts.labels) and are_digits(result, @symbols)
   claim @first_node(result) == start and @meets(@last_node(result), counts.goal)
   claim @rank(result, counts.labels, counts.goal) == rank
-  claim cost.steps() <= 5 * (counts.labels.size * @symbols + @width)
 
   labels = counts.labels
   var strip = digits_of(start, @symbols, @width - 1), node = start, to_skip = rank

@@ -24,6 +24,7 @@ pub fn Rule.still_rings(
 
   claim before Meter.new(given) { given == budget and Meter.new never called }
   claim (fails OutOfBudget) == (Meter.spend failed _)
+  claim if succeeds { result.size * size <= budget }
 
   @shifting_rings(size, 0, limit, budget)
 }
@@ -52,6 +53,7 @@ pub fn Rule.shifting_rings(
 
   claim before Meter.new(given) { given == budget and Meter.new never called }
   claim (fails OutOfBudget) == (Meter.spend failed _)
+  claim if succeeds { result.size * size <= budget }
 
   if size == 0 { fail BadRow.too_short }
 
@@ -83,6 +85,8 @@ fn Rule.list_rings(self, size: Size, shift: Int, limit: Limit, edit meter: Meter
     }
   }
 
+  claim if succeeds { meter.paid_since(old meter) >= max(result.size, 1) * size }
+
   // Each window has to give a copy of the cell that's this far round the ring from its own start.
   source = (@left - shift.floor_mod(size)).floor_mod(size)
   var rings = if source < @width {
@@ -112,7 +116,9 @@ fn Rule.rings_copying_inside(
 ) -> List<Row> fails OutOfBudget {
   require size > 0, source < @width
   claim if succeeds { @are_the_copiers(result, size, source, limit) }
-  claim meter.paid_since(old meter) >= 0 and cost.steps() <= 20 * meter.paid_since(old meter)
+  claim if succeeds {
+    meter.paid_since(old meter) >= @width * @table.size + (result.size + 1) * size
+  }
 
   meter.spend(@width, times: @table.size)
   marks = List.filled_by(@table.size, window => {
@@ -156,7 +162,8 @@ fn Rule.rings_copying_outside(
 ) -> List<Row> fails OutOfBudget {
   require @width <= source < size
   claim if succeeds { @are_the_copiers(result, size, source, limit) }
-  claim meter.paid_since(old meter) >= 0 and cost.steps() <= 20 * meter.paid_since(old meter) + 1
+  claim meter.paid_since(old meter) == Rule.grow_ring.calls.size * @width * size
+  claim if succeeds { meter.paid_since(old meter) >= max(result.size, 1) * size }
 
   var rings = List<Row>(), guess: Size = 0
   while rings.size < limit {
@@ -172,7 +179,8 @@ fn Rule.rings_copying_outside(
       }
     }
 
-    invariant meter.paid_since(old meter) >= 0 and cost.steps() <= 20 * meter.paid_since(old meter)
+    invariant rings.size <= guess and meter.paid_since(old meter) == guess * @width * size
+    invariant Rule.grow_ring.calls.size == guess
 
     meter.spend(@width, times: size)
     ring = @grow_ring(guess, size, source) else break
@@ -193,8 +201,6 @@ fn Rule.grow_ring(self, guess: Size, size: Size, source: Size) -> Row? {
       if ring.size == size and @copies(ring, source) { @guess_for(ring, source) < guess }
     }
   }
-
-  claim cost.steps() <= 8 * size * @width
 
   behind = size - source
   guessed = min(source, behind + @width - 1)
@@ -231,7 +237,6 @@ fn Rule.grow_ring(self, guess: Size, size: Size, source: Size) -> Row? {
 fn Rule.does_copy(self, ring: [u8], source: Size) -> Bool {
   proved require ring.size > 0, are_digits(ring, @symbols)
   claim result == @copies(ring, source)
-  claim cost.steps() <= 8 * ring.size * @width
 
   strip = @pad(ring, :ring)
   for at in 0..ring.size {

@@ -57,6 +57,11 @@ pub fn Rule.shortest_unreachable(
 
   claim before Meter.new(given) { given == budget and Meter.new never called }
   claim (fails OutOfBudget) == (Meter.spend failed _)
+  claim if succeeds {
+    every pattern in result { result.size * pattern.size <= budget }
+  }
+
+  claim terminates
 
   var meter = Meter.new(budget)
   @find_shortest(limit, edit meter).sorted()
@@ -65,9 +70,11 @@ pub fn Rule.shortest_unreachable(
 // Returns the same patterns, in no particular order.
 fn Rule.find_shortest(self, limit: Limit, edit meter: Meter) -> List<Row> fails OutOfBudget {
   claim if succeeds { @are_the_shortest(result, limit) }
+  claim if succeeds {
+    every pattern in result { result.size * pattern.size <= meter.paid_since(old meter) }
+  }
 
-  // All the work is paid for, apart from making the first set.
-  claim cost.steps() <= 20 * meter.paid_since(old meter) + 10 * @links.size + 10
+  claim terminates
 
   every_node = NodeSet.full(@links.size)
   var levels: List<Level> = [[MapEntry { key: every_node, value: [] }]], seen = Set.of([every_node])
@@ -82,9 +89,8 @@ fn Rule.find_shortest(self, limit: Limit, edit meter: Meter) -> List<Row> fails 
       @is_explored(set, seen) or is_in_level(set, levels[levels.size - 1])
     }
 
-    invariant levels[levels.size - 1].size > 0
-    invariant cost.steps() + 5 * levels.size
-      <= 20 * meter.paid_since(old meter) + 10 * @links.size + 5
+    invariant levels[levels.size - 1].size > 0 and meter.paid_since(old meter) >= 0
+    decreases meter.steps_left
 
     spec before = seen
     level = @next_level(levels[levels.size - 1], edit seen, edit meter)
@@ -152,17 +158,12 @@ fn Rule.next_level(self, level: Level, edit seen: Set<NodeSet>, edit meter: Mete
     }
   }
 
-  claim if succeeds {
-    result.size * @links.size + level.size <= meter.paid_since(old meter)
-  }
+  spec per_set = @table.size + @symbols * steps_per_set
 
-  claim meter.paid_since(old meter) >= 0 and cost.steps() <= 10 * meter.paid_since(old meter)
+  claim meter.paid_since(old meter) == Rule.starts_by_symbol.calls.size * per_set
+  claim if succeeds { meter.paid_since(old meter) >= level.size }
 
   meter.spend(@table.size + @symbols * steps_per_set, times: level.size)
-
-  // What it may cost to make, look up, keep and return one set.
-  spec each_set = @links.size + 8
-  prove @table.size == @links.size * @symbols
 
   var found = Map<NodeSet, List<Origin>>()
   for parent, entry in level {
@@ -172,20 +173,15 @@ fn Rule.next_level(self, level: Level, edit seen: Set<NodeSet>, edit meter: Mete
     invariant every set, _ in found { @has_a_node(set) or set.is_blank(@links.size) }
     invariant @are_noted_up_to(level, parent, 0, found, old seen)
     invariant are_noted_once(found, parent, 0)
-    invariant found.size <= parent * @symbols and copy_cost(found) <= parent * @symbols * each_set
-    invariant cost.steps() <= 8 * parent * @symbols * each_set
+    invariant Rule.starts_by_symbol.calls.size == parent
 
     spec before = seen
     sets = @starts_by_symbol(entry.key)
-    spec so_far = cost.steps()
     for symbol, starts in sets {
       invariant (every set in before { seen.has(set) })
         and every done in 0..symbol { seen.has(sets[done]) }
       invariant @are_noted_up_to(level, parent, symbol, found, old seen)
       invariant are_noted_once(found, parent, symbol)
-      invariant found.size <= parent * @symbols + symbol
-        and copy_cost(found) <= (parent * @symbols + symbol) * each_set
-      invariant cost.steps() <= so_far + 4 * symbol * each_set
 
       origin = Origin { symbol: u8(symbol), parent }
       if seen.add(starts) {
@@ -196,18 +192,13 @@ fn Rule.next_level(self, level: Level, edit seen: Set<NodeSet>, edit meter: Mete
     }
   }
 
-  spec searched = cost.steps()
-  next = found.entry_list()
-  prove cost.steps() <= searched + 2 * copy_cost(found)
-  next
+  found.entry_list()
 }
 
 // Returns, for each symbol, the nodes from which a link with that label leads into `later`.
 fn Rule.starts_by_symbol(self, later: NodeSet) -> List<NodeSet> {
   claim result.size == @symbols and every symbol, set in result { @precedes(set, symbol, later) }
   claim every set in result { @has_a_node(set) or set.is_blank(@links.size) }
-  claim every set in result { set.word_count() == @links.size.ceil_div(64) }
-  claim cost.steps() <= 3 * @symbols * (@links.size + 8)
 
   var sets = List.filled(@symbols, NodeSet.new(@links.size))
   for node, links in @links {
@@ -215,7 +206,6 @@ fn Rule.starts_by_symbol(self, later: NodeSet) -> List<NodeSet> {
 
     // A set that has gained no node is untouched, so all the empty ones are equal.
     invariant every set in sets { @has_a_node(set) or set.is_blank(@links.size) }
-    invariant cost.steps() <= @symbols * (@links.size + 8) + node * (@symbols + 1)
 
     for at, link in links {
       invariant @are_filled_up_to(sets, later, node, at)
@@ -258,8 +248,7 @@ fn Rule.trace_back(self, levels: [Level], from: Size, limit: Limit, edit meter: 
     }
   }
 
-  claim meter.paid_since(old meter) >= 0
-    and cost.steps() <= 10 * meter.paid_since(old meter) + 5 * levels.size
+  claim if succeeds { meter.paid_since(old meter) >= result.size * last }
 
   var trails: List<Trail> = [Trail { cells: [], at: from }]
   for depth in reverse 1..levels.size {
@@ -267,9 +256,8 @@ fn Rule.trace_back(self, levels: [Level], from: Size, limit: Limit, edit meter: 
       and every trail in trails { @is_trail(trail, levels, depth - 1) }
     invariant trails.all_distinct(trail => trail)
     invariant trails.size == limit or follow_every_path(trails, levels, from, depth - 1)
-    invariant meter.paid_since(old meter) >= 0
-    invariant cost.steps() + 3 * trails.size * levels.size
-      <= 10 * meter.paid_since(old meter) + 3 * levels.size
+    invariant meter.paid_since(old meter)
+      >= if depth < levels.size { trails.size * levels.size } else { 0 }
 
     longer = extend_trails(trails, levels[depth], levels.size, limit, edit meter)
     proof @trails_extend(trails, longer, levels, depth)
@@ -281,16 +269,7 @@ fn Rule.trace_back(self, levels: [Level], from: Size, limit: Limit, edit meter: 
     @whole_trail_is_unreachable(trail.cells, levels[0][trail.at].key)
   }
 
-  spec traced = cost.steps()
-  var patterns = List<Row>()
-  for done, trail in trails {
-    invariant cost.steps() <= traced + 2 * done * levels.size
-    invariant patterns == trails[..done].map(each => each.cells)
-
-    patterns.push(trail.cells)
-  }
-
-  patterns
+  trails.map(trail => trail.cells)
 }
 
 // Takes each trail one level further back, by each of its set's origins, until there are `limit`.
@@ -303,7 +282,6 @@ fn extend_trails(
 ) -> List<Trail> fails OutOfBudget {
   proved require every trail in trails { trail.at < level.size and level[trail.at].value.size > 0 }
   proved require trails.all_distinct(trail => trail), has_no_origin_twice(level)
-  proved require every trail in trails { trail.cells.size < steps_per_trail }
   claim if succeeds {
     min(trails.size, limit) <= result.size <= limit and result.all_distinct(each => each)
   }
@@ -314,8 +292,6 @@ fn extend_trails(
 
   claim if succeeds and result.size < limit { are_all_extended(trails, result, level) }
   claim if succeeds { meter.paid_since(old meter) == result.size * steps_per_trail }
-  claim meter.paid_since(old meter) >= 0
-    and cost.steps() <= 5 * meter.paid_since(old meter) + 2 * trails.size
 
   var longer = List<Trail>()
   for done, trail in trails {
@@ -323,7 +299,6 @@ fn extend_trails(
     invariant every each in longer { comes_from(each, trails[..done], level) }
     invariant longer.size == limit or are_all_extended(trails[..done], longer, level)
     invariant meter.paid_since(old meter) == longer.size * steps_per_trail
-    invariant cost.steps() <= 5 * meter.paid_since(old meter) + 2 * done
 
     origins = level[trail.at].value
     for at, origin in origins {
@@ -338,7 +313,6 @@ fn extend_trails(
           and is_extended(trail, origins[..at], longer))
 
       invariant meter.paid_since(old meter) == longer.size * steps_per_trail
-      invariant cost.steps() <= 5 * meter.paid_since(old meter) + 2 * done + 1
 
       if longer.size == limit { break }
 

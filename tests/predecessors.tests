@@ -49,6 +49,13 @@ test "any budget gives the whole list or none of it" {
   model.expect_all_or_nothing(budget => rule.predecessors([1, 1, 1, 1], edges, budget: budget))
 }
 
+test "the rows that are written count against the budget" {
+  rule = Rule.elementary(0)
+  expect rule.predecessors([0; 12], :ring).size == 4096
+  expect rule.predecessors([0; 12], :ring, limit: 10, budget: 40_000).size == 10
+  expect rule.predecessors([0; 12], :ring, budget: 40_000) fails OutOfBudget { budget: 40_000 }
+}
+
 test "a row isn't called unreachable for lack of budget, or because it makes no sense" {
   rule = Rule.elementary(110)
   expect rule.can_reach([0, 1, 0, 1, 0], :open, budget: 3) fails OutOfBudget { budget: 3 }

@@ -51,6 +51,10 @@ test "any budget gives all the rings or none" {
   )
 }
 
+test "the search for still rings keeps to its budget too" {
+  model.expect_all_or_nothing(budget => Rule.elementary(232).still_rings(6, budget: budget))
+}
+
 test "a ring that's too large for memory just runs out of budget" {
   expect Rule.elementary(30).shifting_rings(1 << 56, each(0, 5, -5)) fails OutOfBudget { .. }
 }

@@ -272,7 +272,3 @@ spec fn Rule.are_the_shortest(self, patterns: [Row], limit: Int) -> Bool {
       }
     }
 }
-
-spec fn copy_cost(found: Map<NodeSet, List<Origin>>) -> Int {
-  found.entry_list().sum(entry => entry.key.word_count() + entry.value.size + 1)
-}
