@@ -94,7 +94,7 @@ fn Rule.find_shortest(self, limit: Limit, edit meter: Meter) -> List<Row> fails 
 
     spec before = seen
     level = @next_level(levels[levels.size - 1], edit seen, edit meter)
-    prove every set in before { seen.has(set) and @is_explored(set, seen) }
+    proof @level_is_explored(levels[levels.size - 1], before, seen)
     proof @level_adds_a_cell(levels.size, before, seen)
     if level.is_empty() {
       prove every other: Row {

@@ -153,6 +153,13 @@ spec fn Rule.has_seen_below(self, size: Int, seen: Set<NodeSet>) -> Bool {
   }
 }
 
+proof fn Rule.level_is_explored(self, level: Level, before: Set<NodeSet>, seen: Set<NodeSet>) {
+  require every set in before { seen.has(set) }
+  require every set in before { @is_explored(set, before) or is_in_level(set, level) }
+  require every entry in level { @is_explored(entry.key, seen) }
+  claim every set in before { @is_explored(set, seen) }
+}
+
 proof fn Rule.level_adds_a_cell(self, size: Int, before: Set<NodeSet>, seen: Set<NodeSet>) {
   require size > 0, @has_seen_below(size, before)
   require every set in before { seen.has(set) and @is_explored(set, seen) }
