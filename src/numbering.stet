@@ -28,8 +28,6 @@ pub fn number_of(cells: [u8], base: Base) -> Int {
 
   var number = 0
   for at, cell in cells {
-    invariant number == value(cells[..at], base)
-
     proof power_grows_with_exponent(base, at + 1, cells.size)
     prove number * base + cell == value(cells[..at + 1], base)
     number = number * base + cell

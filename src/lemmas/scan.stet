@@ -92,10 +92,7 @@ proof fn scan_ends(ring: [u8], period: Int) {
   rest = size - period
 
   // No smaller turn leaves the ring as it was, since that would be an echo.
-  prove every turn in 1..period { turned(ring, turn) != ring } by {
-    turn_undoes(ring, turn)
-    turning_cuts(ring, turn)
-  }
+  prove every turn in 1..period { turned(ring, turn) != ring } by { turn_undoes(ring, turn) }
 
   // A turn by the period only changes the ring if its last cells aren't the same as its first, and
   // then it gives an earlier rotation.
