@@ -109,4 +109,4 @@ proved.stet restates the main ones in terms of the calls themselves, such as `st
 - Rows convert to and from text, and a refusal names the right reason and cell.
 - The proofs' own meaning of a step and of a shift is the one on this page. For that, the tests compare the package with a separate model that tries every row, for all 256 elementary rules and for random rules of up to three symbols and four cells.
 
-That the prices match the real time and memory is neither proved nor tested, but only measured by the benchmark. Checking the target, finding where a border lets a row start and sorting the answer aren't charged for.
+The proofs about budgets cover the kinds of work that are listed above, and don't limit a search's total time or memory. Only the benchmark measures its time. Checking the target, finding where a border lets a row start and sorting the answer aren't charged for.
