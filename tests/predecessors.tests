@@ -56,6 +56,15 @@ test "the rows that are written count against the budget" {
   expect rule.predecessors([0; 12], :ring, budget: 40_000) fails OutOfBudget { budget: 40_000 }
 }
 
+test "comparing a row's ends with its border counts against the budget" {
+  // A pass over this table takes 4,096 steps. But each of its 2,048 nodes has 11 cells, which are
+  // spelled out for each end of the row.
+  rule = Rule.new(2, 12, List.filled(4096, u8(0)), left: 11)
+  expect rule.can_reach([0], :open, budget: 5000)
+  expect rule.can_reach([0], :border(1), budget: 40_000) fails OutOfBudget { budget: 40_000 }
+  expect rule.can_reach([0], :border(1), budget: 60_000)
+}
+
 test "a row isn't called unreachable for lack of budget, or because it makes no sense" {
   rule = Rule.elementary(110)
   expect rule.can_reach([0, 1, 0, 1, 0], :open, budget: 3) fails OutOfBudget { budget: 3 }
