@@ -77,11 +77,15 @@ fn Rule.list_predecessors(
   claim if succeeds { result.size == min(@predecessor_count(target, edges), limit) }
   claim if succeeds { @are_in_position(result, target, edges) }
 
-  spec per_count = @table.size * target.size
+  // A border is compared with a node by spelling out the node's cells.
+  spec per_node = if edges is :border(_) { @width } else { 0 }
+  spec per_count = @table.size * target.size + @links.size * per_node
   spec per_row = target.size * @symbols + @width
 
   claim meter.paid_since(old meter)
-    >= Rule.capped_counts.calls.size * per_count + Rule.nth_walk.calls.size * per_row
+    >= Rule.goal_from.calls.size * per_node
+      + Rule.capped_counts.calls.size * per_count
+      + Rule.nth_walk.calls.size * per_row
   claim if succeeds {
     meter.paid_since(old meter) >= result.size * (target.size + @width)
   }
@@ -94,7 +98,9 @@ fn Rule.list_predecessors(
     invariant counts.labels == target and counts.cap == limit
     invariant counts.layers.size == 0 or @is_complete(counts)
     invariant meter.paid_since(old meter)
-      == Rule.capped_counts.calls.size * per_count + rows.size * per_row
+      == Rule.goal_from.calls.size * per_node
+        + Rule.capped_counts.calls.size * per_count
+        + rows.size * per_row
     invariant Rule.nth_walk.calls.size == rows.size
 
     if rows.size == limit { break }

@@ -74,6 +74,7 @@ fn Rule.find_shortest(self, limit: Limit, edit meter: Meter) -> List<Row> fails 
     every pattern in result { result.size * pattern.size <= meter.paid_since(old meter) }
   }
 
+  claim meter.paid_since(old meter) >= NodeSet.full.calls.size * @links.size
   claim terminates
 
   every_node = NodeSet.full(@links.size)
