@@ -13,7 +13,7 @@
 4. No unreachable pattern is shorter than those called shortest, and I'm told that there are none only when every pattern can arise. None of the shortest is left out, unless the list reaches my limit.
 5. A ring that's said to stay still, or to shift by some amount, does just that. No such ring is left out, unless the list reaches my limit.
 6. A search that runs out of budget says so, and gives me no answer, not even part of one.
-7. A search's work is paid for from my budget, so that the budget limits it.
+7. A search's work is paid for from my budget, so that the budget limits it. Only checking my target and sorting the answer are free.
 
 ## Other rules
 - A ring can be shorter than the window, which then goes round it more than once.

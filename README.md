@@ -95,7 +95,7 @@ These hold for every rule and every kind of edges, whenever the call returns an 
 These are about every call:
 
 - A search has just the budget that you gave it, and fails with `OutOfBudget` exactly when that runs out.
-- A search pays for what it writes, so its answer never has more cells than its budget. It also pays a set price for each pass over the table, each predecessor that it builds, each ring that it guesses and each set of patterns that it extends.
+- A search pays for what it writes, so its answer never has more cells than its budget. It also pays a set price for each pass over the table, each comparison with a border, each predecessor that it builds, each ring that it guesses and each set of patterns that it extends.
 - The search for unreachable patterns always ends.
 - `Rule.new` accepts exactly the rules that make sense, and places the window as described. `Rule.elementary` makes the table that the number stands for.
 - No call panics, though one can run out of memory. That isn't proved of `Rule.from_function`, which runs your code.
@@ -105,8 +105,9 @@ proved.stet restates the main ones in terms of the calls themselves, such as `st
 ## What's only tested
 
 - A search finishes if it has a fair budget. The proofs would let one charge too much.
+- A small budget keeps a search short, however large the rule. test/budget.stet times that.
 - `Rule.from_function` makes the right table. Its budget and its window's place are only proved for the functions that the benchmark gives it.
 - Rows convert to and from text, and a refusal names the right reason and cell.
 - The proofs' own meaning of a step and of a shift is the one on this page. For that, the tests compare the package with a separate model that tries every row, for all 256 elementary rules and for random rules of up to three symbols and four cells.
 
-The proofs about budgets cover the kinds of work that are listed above, and don't limit a search's total time or memory. Only the benchmark measures its time. Checking the target, finding where a border lets a row start and sorting the answer aren't charged for.
+The proofs about budgets cover the kinds of work that are listed above, and don't limit a search's total time or memory. Checking the target and sorting the answer aren't charged for.

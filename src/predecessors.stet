@@ -77,7 +77,6 @@ fn Rule.list_predecessors(
   claim if succeeds { result.size == min(@predecessor_count(target, edges), limit) }
   claim if succeeds { @are_in_position(result, target, edges) }
 
-  // A border is compared with a node by spelling out the node's cells.
   spec per_node = if edges is :border(_) { @width } else { 0 }
   spec per_count = @table.size * target.size + @links.size * per_node
   spec per_row = target.size * @symbols + @width
@@ -89,6 +88,9 @@ fn Rule.list_predecessors(
   claim if succeeds {
     meter.paid_since(old meter) >= result.size * (target.size + @width)
   }
+
+  // A node is compared with a border by spelling out its cells. Other edges only need its number.
+  steps_per_node: Size = if edges is :border(_) { @width } else { 0 }
 
   var rows = List<Row>(), counts = WalkCounts { labels: target, goal: :anywhere, cap: limit }
   for start in 0..@links.size {
@@ -105,9 +107,12 @@ fn Rule.list_predecessors(
 
     if rows.size == limit { break }
 
-    // Only a ring's goal depends on its start, so other edges are counted once.
+    meter.spend(steps_per_node)
     goal = @goal_from(start, edges) else continue
+
+    // Only a ring's goal depends on its start, so other edges are counted once.
     if counts.layers.is_empty() or counts.goal != goal {
+      meter.spend(steps_per_node, times: @links.size)
       meter.spend(@table.size, times: target.size)
       counts = @capped_counts(target, goal, limit)
     }

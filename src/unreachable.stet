@@ -77,6 +77,7 @@ fn Rule.find_shortest(self, limit: Limit, edit meter: Meter) -> List<Row> fails 
   claim meter.paid_since(old meter) >= NodeSet.full.calls.size * @links.size
   claim terminates
 
+  meter.spend(@links.size)
   every_node = NodeSet.full(@links.size)
   var levels: List<Level> = [[MapEntry { key: every_node, value: [] }]], seen = Set.of([every_node])
   spec first = levels[0][0].key
@@ -90,7 +91,8 @@ fn Rule.find_shortest(self, limit: Limit, edit meter: Meter) -> List<Row> fails 
       @is_explored(set, seen) or is_in_level(set, levels[levels.size - 1])
     }
 
-    invariant levels[levels.size - 1].size > 0 and meter.paid_since(old meter) >= 0
+    invariant levels[levels.size - 1].size > 0
+    invariant meter.paid_since(old meter) >= @links.size and NodeSet.full.calls.size == 1
     decreases meter.steps_left
 
     spec before = seen
@@ -162,7 +164,7 @@ fn Rule.next_level(self, level: Level, edit seen: Set<NodeSet>, edit meter: Mete
   spec per_set = @table.size + @symbols * steps_per_set
 
   claim meter.paid_since(old meter) == Rule.starts_by_symbol.calls.size * per_set
-  claim if succeeds { meter.paid_since(old meter) >= level.size }
+  claim meter.paid_since(old meter) >= if succeeds { level.size } else { 0 }
 
   meter.spend(@table.size + @symbols * steps_per_set, times: level.size)
 
@@ -249,7 +251,7 @@ fn Rule.trace_back(self, levels: [Level], from: Size, limit: Limit, edit meter: 
     }
   }
 
-  claim if succeeds { meter.paid_since(old meter) >= result.size * last }
+  claim meter.paid_since(old meter) >= if succeeds { result.size * last } else { 0 }
 
   var trails: List<Trail> = [Trail { cells: [], at: from }]
   for depth in reverse 1..levels.size {
@@ -292,6 +294,7 @@ fn extend_trails(
   }
 
   claim if succeeds and result.size < limit { are_all_extended(trails, result, level) }
+  claim meter.paid_since(old meter) >= 0
   claim if succeeds { meter.paid_since(old meter) == result.size * steps_per_trail }
 
   var longer = List<Trail>()
