@@ -5,6 +5,13 @@ test "rows are digits and then letters, unless the caller has an alphabet" {
   expect format_row([1, 0, 1], "·█") == "█·█"
 }
 
+test "an emoji is one character, even if it's written as several code points" {
+  // Each of these squares is followed by U+FE0F, as it often is when an emoji keyboard types it.
+  (white, black) = ("\u{2B1C}\u{FE0F}", "\u{2B1B}\u{FE0F}")
+  expect format_row([0, 1, 1, 0], "{white}{black}") == "{white}{black}{black}{white}"
+  expect parse_row("{black}{white}", "{white}{black}") == [1, 0]
+}
+
 test "a row reads back as it was written" (row: List<u8>) {
   expect parse_row(format_row(row, long_alphabet()), long_alphabet()) == row
 }
