@@ -30,7 +30,7 @@ demo/main.stet is a longer program, which draws swatches and handles a search th
 
 ## Rules and rows
 
-A rule has 2 to 256 symbols, numbered from 0. A row is a list of at least one. `parse_row` and `format_row` convert rows from and to text, with digits or with an alphabet of your own, such as `".#"`.
+A rule has 2 to 256 symbols, numbered from 0. A row is a list of at least one. `parse_row` and `format_row` convert rows from and to text, with digits or with an alphabet of your own, such as `".#"`. Each character that a person sees, such as an emoji, stands for one symbol.
 
 | To make a rule from | Write |
 |-|-|

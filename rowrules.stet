@@ -16,6 +16,7 @@ part src/lemmas/seeds, src/lemmas/turns, src/lemmas/scan, src/lemmas/designs, sr
 part src/lemmas/trails
 
 import big
+import unicode
 import ./src/budget as budgets { Meter }
 import ./src/node_set { NodeSet }
 import ./src/numbering { are_digits, digits, digits_of, number_of, value }

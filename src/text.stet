@@ -1,4 +1,5 @@
-// Reads and writes rows as text, with one character for each cell.
+// Reads and writes rows as text, with one character for each cell. A character is what a person
+// sees as one, though an emoji or a letter with an accent can be several code points.
 
 part of rowrules
 
@@ -9,9 +10,9 @@ pub const default_alphabet = "0123456789abcdefghijklmnopqrstuvwxyz"
 pub fn parse_row(text: Str, alphabet: Str = default_alphabet) -> Row fails BadRow {
   claim never panics
 
-  letters = alphabet.char_list()
+  letters = unicode.graphemes(alphabet).list()
   var row = Row()
-  for at, letter in text.char_list() {
+  for at, letter in unicode.graphemes(text) {
     symbol = letters.find(letter) else fail :unknown_symbol_at(at)
     row.push(u8.of(symbol) else fail :unknown_symbol_at(at))
   }
@@ -23,11 +24,9 @@ pub fn parse_row(text: Str, alphabet: Str = default_alphabet) -> Row fails BadRo
 pub fn format_row(row: [u8], alphabet: Str = default_alphabet) -> Text fails BadRow {
   claim never panics
 
-  letters = alphabet.char_list()
+  letters = unicode.graphemes(alphabet).list()
   var text = ""
-  for at, cell in row {
-    text.push_char(letters.get(cell) else fail :unknown_symbol_at(at))
-  }
+  for at, cell in row { text.add(letters.get(cell) else fail :unknown_symbol_at(at)) }
 
   text
 }
