@@ -12,6 +12,12 @@ test "an emoji is one character, even if it's written as several code points" {
   expect parse_row("{black}{white}", "{white}{black}") == [1, 0]
 }
 
+test "two symbols can be drawn alike, but then their character can't be read" {
+  expect format_row([2, 1, 0], "..#") == "#.."
+  expect parse_row("##", "..#") == [2, 2]
+  expect parse_row("#..", "..#") fails :unknown_symbol_at(1)
+}
+
 test "a row reads back as it was written" (row: List<u8>) {
   expect parse_row(format_row(row, long_alphabet()), long_alphabet()) == row
 }
