@@ -22,6 +22,39 @@ test "a row reads back as it was written" (row: List<u8>) {
   expect parse_row(format_row(row, long_alphabet()), long_alphabet()) == row
 }
 
+// Characters that a designer might draw with. The last five are several code points each.
+const palette: List<Text> = [
+  ".",
+  " ",
+  "e",
+  "█",
+  "🟥",
+  "e\u{301}",
+  "\u{2B1C}\u{FE0F}",
+  "\u{2B1B}\u{FE0F}",
+  "🇮🇸",
+  "🐈\u{200D}\u{2B1B}",
+]
+
+type Pick = Int where 0 <= it < 10
+
+test "under any alphabet, a row reads back as it was, or is refused at its first unclear cell" (
+  picks: List<Pick>,
+  cells: List<u8>,
+) {
+  letters = picks.map(pick => palette[pick]) + ["#"]
+  alphabet = letters.join("")
+  row = cells.map(cell => u8(Int(cell) % letters.size))
+  text = format_row(row, alphabet)
+  expect text == row.map(cell => letters[cell]).join("")
+
+  if row.find_where(cell => letters.count(letter => letter == letters[cell]) > 1) is some(at) {
+    expect parse_row(text, alphabet) fails :unknown_symbol_at(at)
+  } else {
+    expect parse_row(text, alphabet) == row
+  }
+}
+
 test "a cell or a character with no counterpart is refused, by its position in cells" {
   expect parse_row("·█x", "·█") fails :unknown_symbol_at(2)
   expect format_row([0, 2], ".#") fails :unknown_symbol_at(1)
