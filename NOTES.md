@@ -21,3 +21,4 @@
 - A shift can be any number, and whole turns of the ring make no difference. So a ring that's all one symbol and stays still is listed for every shift.
 - Counting has no budget, and always runs to the end.
 - The default alphabet is 0 to 9 and then a to z, so a rule with more than 36 symbols needs its own.
+- An alphabet can repeat a character, to draw two symbols alike. `parse_row` then refuses that character, since it could mean either.

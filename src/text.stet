@@ -6,7 +6,8 @@ part of rowrules
 // An alphabet's first character stands for symbol 0, its second for symbol 1, and so on.
 pub const default_alphabet = "0123456789abcdefghijklmnopqrstuvwxyz"
 
-// Reads a row such as "01010". It fails at the first character that stands for no symbol.
+// Reads a row such as "01010". It fails at the first character that stands for no symbol, or for
+// more than one.
 pub fn parse_row(text: Str, alphabet: Str = default_alphabet) -> Row fails BadRow {
   claim never panics
 
@@ -14,6 +15,7 @@ pub fn parse_row(text: Str, alphabet: Str = default_alphabet) -> Row fails BadRo
   var row = Row()
   for at, letter in unicode.graphemes(text) {
     symbol = letters.find(letter) else fail :unknown_symbol_at(at)
+    if letters[symbol + 1..].has(letter) { fail :unknown_symbol_at(at) }
     row.push(u8.of(symbol) else fail :unknown_symbol_at(at))
   }
 
