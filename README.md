@@ -96,7 +96,7 @@ These are about every call:
 
 - A search has just the budget that you gave it, and fails with `OutOfBudget` exactly when that runs out.
 - A search pays for what it writes, so its answer never has more cells than its budget. It also pays a set price for each pass over the table, each comparison with a border, each predecessor that it builds, each ring that it guesses and each set of patterns that it extends.
-- The search for unreachable patterns always ends.
+- Every search ends.
 - `Rule.new` accepts exactly the rules that make sense, and places the window as described. `Rule.elementary` makes the table that the number stands for.
 - No call panics, though one can run out of memory. That isn't proved of `Rule.from_function`, which runs your code.
 

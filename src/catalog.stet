@@ -17,6 +17,7 @@ pub data SteadyRing {
 pub fn Rule.steady_rings(self, size: Size, budget: Size = default_budget) -> List<SteadyRing>
     fails BadRow | OutOfBudget {
   claim never panics
+  claim terminates
   claim (fails BadRow) == (size == 0)
   claim if succeeds {
     every ring in result { ring.cells.size == size and @describes(ring) }

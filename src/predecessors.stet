@@ -15,6 +15,7 @@ pub fn Rule.predecessors(
   budget: Size = default_budget,
 ) -> List<Row> fails BadRow | OutOfBudget {
   claim never panics
+  claim terminates
   claim (fails BadRow) == not @accepts(target, edges)
   claim if succeeds {
     every row in result { @leads_to(row, target, edges) }
@@ -52,6 +53,7 @@ pub fn Rule.predecessors(
 pub fn Rule.can_reach(self, target: [u8], edges: Edges, budget: Size = default_budget) -> Bool
     fails BadRow | OutOfBudget {
   claim never panics
+  claim terminates
   claim if succeeds {
     result == any row: Row { @leads_to(row, target, edges) }
   }

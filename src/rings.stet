@@ -10,6 +10,7 @@ pub fn Rule.still_rings(
   budget: Size = default_budget,
 ) -> List<Row> fails BadRow | OutOfBudget {
   claim never panics
+  claim terminates
   claim (fails BadRow) == (size == 0)
   claim if succeeds {
     every ring in result { ring.size == size and @leads_to(ring, ring, :ring) }
@@ -39,6 +40,7 @@ pub fn Rule.shifting_rings(
   budget: Size = default_budget,
 ) -> List<Row> fails BadRow | OutOfBudget {
   claim never panics
+  claim terminates
   claim (fails BadRow) == (size == 0)
   claim if succeeds {
     every ring in result { ring.size == size and @shifts(ring, shift) }
@@ -181,6 +183,7 @@ fn Rule.rings_copying_outside(
 
     invariant rings.size <= guess and meter.paid_since(old meter) == guess * @width * size
     invariant Rule.grow_ring.calls.size == guess
+    decreases meter.steps_left
 
     meter.spend(@width, times: size)
     ring = @grow_ring(guess, size, source) else break
