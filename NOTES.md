@@ -5,6 +5,8 @@
 - "Merely shift" is taken to mean after one step. Rings that come back only after several steps aren't looked for.
 - "Can never arise" is taken to mean as the result of a step. A designer can still start from such a pattern.
 - SPEC.md gives the budget no unit. It's counted in steps of work and not in time, so a search ends the same way on every machine.
+- Should counting have a budget? It isn't taken to be a search, so it always runs to the end, which took 24 s for a ring of four cells under a two-symbol rule of width 15. With a budget, it could fail with `OutOfBudget`.
+- How large is a "small" rule, and how long a ring? The default budget runs out on steady rings of 35 cells under an elementary rule, and on any ring at all with 8 symbols and five cells. It can also run out before finding that every pattern can arise, under a rule of seven cells whose mirror image takes microseconds. Reaching further needs other algorithms.
 
 ## Rules that must always hold
 1. Every row that I'm given as a predecessor steps to my target exactly.
@@ -19,6 +21,5 @@
 - A ring can be shorter than the window, which then goes round it more than once.
 - With open edges, `step` refuses a row that's shorter than the window, since the next row would have no cells.
 - A shift can be any number, and whole turns of the ring make no difference. So a ring that's all one symbol and stays still is listed for every shift.
-- Counting has no budget, and always runs to the end.
 - The default alphabet is 0 to 9 and then a to z, so a rule with more than 36 symbols needs its own.
 - An alphabet can repeat a character, to draw two symbols alike. `parse_row` then refuses that character, since it could mean either.

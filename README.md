@@ -48,7 +48,7 @@ A call about a row also takes its *edges*, which say what lies beyond its ends:
 | `:ring` | The row's other end | The same number |
 | `:border(0)` | That symbol, on both sides | The same number |
 
-Input that makes no sense fails with `BadRule` or `BadRow`.
+A rule or a row that makes no sense fails with `BadRule` or `BadRow`. A limit below 1, or a negative size or budget, panics in your own code, so check one that comes from a user.
 
 ## What you can ask a rule
 
@@ -67,11 +67,15 @@ Lists of rows are in dictionary order. Each rotation of a ring counts as another
 
 ## Budgets and limits
 
-All of those but `step` and `count_predecessors` are searches, and take a `budget` of steps. A step is roughly one link followed or one cell written. A search that needs more fails with `OutOfBudget`, and gives no answer at all. The default is 100 million, which has lasted up to about a second. It usually takes under 200 MB, though a ring of 33 million cells took 1.3 GB. `Rule.from_function` has a budget too, for filling in its table.
+All of those but `step` and `count_predecessors` are searches, and take a `budget` of steps. A step is roughly one link followed or one cell written. A search that needs more fails with `OutOfBudget`, and gives no answer at all. The default is 100 million, which usually lasts under a second and takes under 200 MB, though a row of 49 million cells took 2 s and 1.9 GB. `Rule.from_function` has a budget too, for filling in its table.
 
-If you only want a few rows, pass a limit, as in `rule.predecessors(target, :ring, limit: 2)`. Every call that returns a list of rows takes one. You get the same rows each time, though not always the first in dictionary order.
+If you only want a few rows, pass a limit, as in `rule.predecessors(target, :ring, limit: 2)`. Every call that returns a list takes one, except `steady_rings`. You get the same rows each time, though not always the first in dictionary order.
 
-The package links windows that overlap (src/overlap.stet), so counting makes one pass over the table for each cell of the target, and doesn't try every row. A ring repeats that `symbols ^ (width - 1)` times. Two jobs can still take exponential time: finding unreachable patterns, and finding rings that shift further than the window reaches. These times are from bench/main.stet:
+The package links windows that overlap (src/overlap.stet), so counting makes one pass over the table for each cell of the target, and doesn't try every row. A ring repeats that `symbols ^ (width - 1)` times, however short it is, in a count or a search. So with 16 symbols and three cells, the default budget only covers rings of up to 95 cells.
+
+Counting has no budget, and can be slow. It took 17 s for a ring of 40 cells with 8 symbols and five cells. A huge count also takes longer to add, so that twice the cells take four times as long: 400,000 blanks under rule 0 took 14 s.
+
+Two jobs can still take exponential time: finding unreachable patterns, and finding rings that shift further than the window reaches. The default budget covers an elementary rule's steady rings up to about 34 cells. These times are from bench/main.stet:
 
 | Job | Time |
 |-|-|
@@ -98,7 +102,7 @@ These are about every call:
 - A search pays for what it writes, so its answer never has more cells than its budget. It also pays a set price for each pass over the table, each comparison with a border, each predecessor that it builds, each ring that it guesses and each set of patterns that it extends.
 - Every search ends.
 - `Rule.new` accepts exactly the rules that make sense, and places the window as described. `Rule.elementary` makes the table that the number stands for.
-- No call panics, though one can run out of memory. That isn't proved of `Rule.from_function`, which runs your code.
+- No call panics on arguments that fit their types, though one can run out of memory. That isn't proved of `Rule.from_function`, which runs your code.
 
 proved.stet restates the main ones in terms of the calls themselves, such as `step`. The lemmas are in src/lemmas/.
 
