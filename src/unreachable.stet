@@ -83,6 +83,7 @@ fn Rule.find_shortest(self, limit: Limit, edit meter: Meter) -> List<Row> fails 
   spec first = levels[0][0].key
   prove first.has(0) and seen.has(first) and @are_starts(first, [])
   loop {
+    // The starts of every shorter pattern have been seen, and only the last level is unexplored.
     invariant @are_levels(levels) and @has_seen_below(levels.size, seen)
     invariant every each in levels { has_no_origin_twice(each) }
     invariant @are_whole(levels)
@@ -91,6 +92,7 @@ fn Rule.find_shortest(self, limit: Limit, edit meter: Meter) -> List<Row> fails 
       @is_explored(set, seen) or is_in_level(set, levels[levels.size - 1])
     }
 
+    // Each pass has a set to pay for, so the budget ends the loop. The first set stays paid for.
     invariant levels[levels.size - 1].size > 0
     invariant meter.paid_since(old meter) >= @links.size and NodeSet.full.calls.size == 1
     decreases meter.steps_left
