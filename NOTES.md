@@ -6,7 +6,7 @@
 - "Can never arise" is taken to mean as the result of a step. A designer can still start from such a pattern.
 - SPEC.md gives the budget no unit. It's counted in steps of work and not in time, so a search ends the same way on every machine.
 - Should counting have a budget? It isn't taken to be a search, so it always runs to the end, which took 24 s for a ring of four cells under a two-symbol rule of width 15. With a budget, it could fail with `OutOfBudget`.
-- How large is a "small" rule, and how long a ring? The default budget runs out on steady rings of 35 cells under an elementary rule, and on any ring at all with 8 symbols and five cells. It can also run out before finding that every pattern can arise, under a rule of seven cells whose mirror image takes microseconds. Reaching further needs other algorithms.
+- How large is a "small" rule, and how long a ring? The default budget runs out on steady rings of 35 cells under an elementary rule, and on the still rings of any size with 8 symbols and a width of 5. It can also run out before finding that every pattern can arise, under a rule of width 7 whose mirror image takes microseconds. Reaching further needs other algorithms.
 
 ## Rules that must always hold
 1. Every row that I'm given as a predecessor steps to my target exactly.

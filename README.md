@@ -71,9 +71,9 @@ All of those but `step` and `count_predecessors` are searches, and take a `budge
 
 If you only want a few rows, pass a limit, as in `rule.predecessors(target, :ring, limit: 2)`. Every call that returns a list takes one, except `steady_rings`. You get the same rows each time, though not always the first in dictionary order.
 
-The package links windows that overlap (src/overlap.stet), so counting makes one pass over the table for each cell of the target, and doesn't try every row. A ring repeats that `symbols ^ (width - 1)` times, however short it is, in a count or a search. So with 16 symbols and three cells, the default budget only covers rings of up to 95 cells.
+The package links windows that overlap (src/overlap.stet), so counting makes one pass over the table for each cell of the target, and doesn't try every row. A ring repeats that `symbols ^ (width - 1)` times, however short it is, in a count or a search. So with 16 symbols and a width of 3, the default budget only covers rings of up to 95 cells.
 
-Counting has no budget, and can be slow. It took 17 s for a ring of 40 cells with 8 symbols and five cells. A huge count also takes longer to add, so that twice the cells take four times as long: 400,000 blanks under rule 0 took 14 s.
+Counting has no budget, and can be slow. It took 17 s for a ring of 40 cells with 8 symbols and a width of 5. A huge count also takes longer to add, so that twice the cells take four times as long: 400,000 blanks under rule 0 took 14 s.
 
 Two jobs can still take exponential time: finding unreachable patterns, and finding rings that shift further than the window reaches. The default budget covers an elementary rule's steady rings up to about 34 cells. These times are from bench/main.stet:
 
