@@ -1,12 +1,7 @@
 # Notes
 
 ## Open questions
-- SPEC.md doesn't say what lies past the ends of a row. The caller chooses: unknown cells, the row's other end, or a border of one symbol. A *pattern* always has unknown cells around it, so an unreachable one can't appear anywhere in any row.
-- "Merely shift" is taken to mean after one step. Rings that come back only after several steps aren't looked for.
-- "Can never arise" is taken to mean as the result of a step. A designer can still start from such a pattern.
-- SPEC.md gives the budget no unit. It's counted in steps of work and not in time, so a search ends the same way on every machine.
-- Should counting have a budget? It isn't taken to be a search, so it always runs to the end, which took 24 s for a ring of four cells under a two-symbol rule of width 15. With a budget, it could fail with `OutOfBudget`.
-- How large is a "small" rule, and how long a ring? The default budget runs out on steady rings of 35 cells under an elementary rule, and on the still rings of any size with 8 symbols and a width of 5. It can also run out before finding that every pattern can arise, under a rule of width 7 whose mirror image takes microseconds. Reaching further needs other algorithms.
+None.
 
 ## Rules that must always hold
 1. Every row that I'm given as a predecessor steps to my target exactly.
@@ -15,11 +10,25 @@
 4. No unreachable pattern is shorter than those called shortest, and I'm told that there are none only when every pattern can arise. None of the shortest is left out, unless the list reaches my limit.
 5. A ring that's said to stay still, or to shift by some amount, does just that. No such ring is left out, unless the list reaches my limit.
 6. A search that runs out of budget says so, and gives me no answer, not even part of one.
-7. A search's work is paid for from my budget, so that the budget limits it. Only checking my target and sorting the answer are free.
+7. A search's work is paid for from my budget, so that the budget limits it. Only checking my target or my chart, and sorting the answer, are free.
+8. Every row that I'm given fits my chart when I step it forward myself.
+9. A chart's count equals the length of its full list, which leaves out no row that fits and has none twice. I'm told that nothing fits only when nothing does.
+10. Counting a chart's starting rows is a search, as listing them and asking whether any fits are, so rules 6 and 7 hold for all three.
 
 ## Other rules
+- The caller chooses what lies past the ends of a row: unknown cells, the row's other end, or a border of one symbol. A *pattern* always has unknown cells around it, so an unreachable one can't appear anywhere in any row.
+- "Merely shift" means after one step. The ring searches don't look for rings that come back only after several steps.
+- "Can never arise" means as the result of one step. A designer can still start from such a pattern.
+- A budget is counted in steps of work and not in time, so a search ends the same way on every machine.
+- Counting a single target's predecessors has no budget, and always runs to the end.
+- The searches for predecessors, rings and unreachable patterns reach far enough as they are, though the default budget runs out on steady rings of 35 cells under an elementary rule.
 - A ring can be shorter than the window, which then goes round it more than once.
 - With open edges, `step` refuses a row that's shorter than the window, since the next row would have no cells.
 - A shift can be any number, and whole turns of the ring make no difference. So a ring that's all one symbol and stays still is listed for every shift.
 - The default alphabet is 0 to 9 and then a to z, so a rule with more than 36 symbols needs its own.
 - An alphabet can repeat a character, to draw two symbols alike. `parse_row` then refuses that character, since it could mean either.
+- A starting row fits a chart if it agrees with every symbol given in the top row, its step with the second row, and so on. The edges apply at every step, so with open edges each row is `width - 1` cells shorter than the one above.
+- If a chart repeats, the row after its last has to be the starting row again, unshifted. It may also come back sooner. A chart with open edges can't repeat.
+- A chart is refused, whatever the budget, if it has no rows, an empty row, a row of the wrong length, or a symbol or a border that the rule lacks. The refusal names the row and the cell, counting from 0.
+- Under any elementary rule, the default budget covers the count, a list of ten and whether any fits, for a cuff (96 cells by five rows, or by four if it repeats, with any edges) and for a puzzle (12 cells by up to 30 rows, with a ring or a border, repeating or not).
+- A chart's text has a line for each row. A final line break is optional, and Windows line breaks are read too. The free mark has to be one character that isn't in the alphabet.
