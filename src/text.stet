@@ -1,10 +1,13 @@
-// Reads and writes rows as text, with one character for each cell. A character is what a person
-// sees as one, though an emoji or a letter with an accent can be several code points.
+// Reads and writes rows and charts as text, with one character for each cell. A character is what a
+// person sees as one, though an emoji or a letter with an accent can be several code points.
 
 part of rowrules
 
 // An alphabet's first character stands for symbol 0, its second for symbol 1, and so on.
 pub const default_alphabet = "0123456789abcdefghijklmnopqrstuvwxyz"
+
+// What stands for a chart's free cell.
+pub const default_free_mark = "?"
 
 // Reads a row such as "01010". It fails at the first character that stands for no symbol, or for
 // more than one.
@@ -14,9 +17,7 @@ pub fn parse_row(text: Str, alphabet: Str = default_alphabet) -> Row fails BadRo
   letters = unicode.graphemes(alphabet).list()
   var row = Row()
   for at, letter in unicode.graphemes(text) {
-    symbol = letters.find(letter) else fail :unknown_symbol_at(at)
-    if letters[symbol + 1..].has(letter) { fail :unknown_symbol_at(at) }
-    row.push(u8.of(symbol) else fail :unknown_symbol_at(at))
+    row.push(symbol_for(letter, letters) else fail :unknown_symbol_at(at))
   }
 
   row
@@ -32,3 +33,77 @@ pub fn format_row(row: [u8], alphabet: Str = default_alphabet) -> Text fails Bad
 
   text
 }
+
+// Reads a chart such as "1?0\n??1", which has a line for each row. A final line break is optional.
+// The rows' lengths depend on the rule and the edges, so they're left for a search to check.
+pub fn parse_chart(
+  text: Str,
+  alphabet: Str = default_alphabet,
+  free: Str = default_free_mark,
+) -> Chart fails BadChart {
+  claim never panics
+
+  letters = unicode.graphemes(alphabet).list()
+  check_free_mark(free, letters)
+
+  // `text.lines()` would drop a byte order mark, which a row treats like any other character.
+  var chart = Chart(), row = ChartRow()
+  for letter in unicode.graphemes(text) {
+    if letter is "\n" | "\r\n" {
+      if row.is_empty() { fail :empty_row(chart.size) }
+      chart.push(replace(edit row, []))
+    } else if letter == free {
+      row.push(none)
+    } else {
+      symbol = symbol_for(letter, letters) else fail :unknown_symbol_at(chart.size, row.size)
+      row.push(symbol)
+    }
+  }
+
+  if not row.is_empty() { chart.push(row) }
+  if chart.is_empty() { fail :no_rows }
+  chart
+}
+
+// Writes a chart, with a line break between its rows and none after the last.
+pub fn format_chart(
+  chart: [ChartRow],
+  alphabet: Str = default_alphabet,
+  free: Str = default_free_mark,
+) -> Text fails BadChart {
+  claim never panics
+
+  letters = unicode.graphemes(alphabet).list()
+  check_free_mark(free, letters)
+  if chart.is_empty() { fail :no_rows }
+
+  var text = ""
+  for down, row in chart {
+    if row.is_empty() { fail :empty_row(down) }
+    if down > 0 { text.add("\n") }
+    for at, cell in row {
+      letter = if cell is some(symbol) { letters.get(symbol) } else { free }
+      if letter is some(drawn) and not can_end_line(drawn) {
+        text.add(drawn)
+      } else {
+        fail :unknown_symbol_at(down, at)
+      }
+    }
+  }
+
+  text
+}
+
+// Returns none if the character stands for no symbol, or for more than one.
+fn symbol_for(letter: Str, letters: [Str]) -> u8? {
+  symbol = try letters.find(letter)
+  if letters[symbol + 1..].has(letter) { none } else { u8.of(symbol) }
+}
+
+fn check_free_mark(free: Str, letters: [Str]) fails BadChart {
+  if unicode.grapheme_count(free) != 1 or can_end_line(free) { fail :unusable_free_mark }
+  if letters.has(free) { fail :free_mark_in_alphabet }
+}
+
+// A cell that was drawn with one of these could be read back as the end of its row.
+fn can_end_line(letter: Str) -> Bool { letter is "\n" | "\r\n" | "\r" }

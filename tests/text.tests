@@ -1,4 +1,4 @@
-import rowrules { format_row, parse_row }
+import rowrules { Chart, format_chart, format_row, parse_chart, parse_row }
 
 test "rows are digits and then letters, unless the caller has an alphabet" {
   expect parse_row("019az") == [0, 1, 9, 10, 35]
@@ -59,6 +59,66 @@ test "a cell or a character with no counterpart is refused, by its position in c
   expect parse_row("·█x", "·█") fails :unknown_symbol_at(2)
   expect format_row([0, 2], ".#") fails :unknown_symbol_at(1)
   expect parse_row("!", long_alphabet() + "!") fails :unknown_symbol_at(0)
+}
+
+test "a chart has a line for each row, and a mark for its free cells" {
+  chart: Chart = [[1, none, 0], [none, none, 1]]
+  expect parse_chart("1?0\n??1") == chart
+  expect parse_chart("#?.\n??#", ".#") == chart
+  expect format_chart(chart, ".#") == "#?.\n??#"
+  expect parse_chart("?*.", ".?", free: "*") == [[1, none, 0]]
+  expect format_chart([[1, none, 0]], ".?", free: "*") == "?*."
+}
+
+test "a chart's last line break is optional, and its line breaks can be Windows ones" {
+  text = "1?" + each("\n", "\r\n") + "0" + each("", "\n", "\r\n")
+  expect parse_chart(text) == [[1, none], [0]]
+}
+
+test "a free mark has to be one character that isn't in the alphabet" {
+  for mark in ["", "**", "\n", "\r\n", "\r"] {
+    expect parse_chart("1", free: mark) fails :unusable_free_mark
+    expect format_chart([[1]], free: mark) fails :unusable_free_mark
+  }
+
+  expect parse_chart(".", ".?") fails :free_mark_in_alphabet
+  expect format_chart([[0]], ".?") fails :free_mark_in_alphabet
+  expect parse_chart("1", free: "x") fails :free_mark_in_alphabet
+
+  // Part of one of the alphabet's characters is another character.
+  expect parse_chart("ee\u{301}", "e\u{301}", free: "e") == [[none, 0]]
+}
+
+test "a chart with no rows or with an empty row is neither read nor written" {
+  expect parse_chart("") fails :no_rows
+  expect parse_chart("\n") fails :empty_row(0)
+  expect parse_chart(each("1\n\n1", "1\n\n", "1\r\n\r\n")) fails :empty_row(1)
+  expect format_chart([]) fails :no_rows
+  expect format_chart([[1], []]) fails :empty_row(1)
+}
+
+test "a chart's other characters are treated as a row's are" {
+  expect parse_chart("·?█\n?█x", "·█") fails :unknown_symbol_at(1, 2)
+  expect parse_chart("#?\n#.", "..#") fails :unknown_symbol_at(1, 1)
+  expect parse_chart("\u{FEFF}1") fails :unknown_symbol_at(0, 0)
+  expect parse_chart(each("1 \n", "1\r1", "1\r")) fails :unknown_symbol_at(0, 1)
+  expect parse_chart("1?", free: "*") fails :unknown_symbol_at(0, 1)
+  expect format_chart([[2, 1, 0]], "..#") == "#.."
+  expect format_chart([[0], [none, 2]], ".#") fails :unknown_symbol_at(1, 1)
+}
+
+test "a symbol isn't written as a line break, which would read back as another chart" {
+  expect format_chart([[0, 1], [0]], each(".\n", ".\r", ".\r\n")) fails :unknown_symbol_at(0, 1)
+}
+
+test "a chart reads back as it was written, with any free mark" (
+  rows: List<List<Pick?>>,
+  mark: Pick,
+) {
+  alphabet = palette.filter(letter => letter != palette[mark]).join("") + "#"
+  chart: Chart = rows.map(row => row.map(cell => cell.map(pick => u8(pick))) + [none]) + [[0]]
+  free = palette[mark]
+  expect parse_chart(format_chart(chart, alphabet, free), alphabet, free) == chart
 }
 
 // The 256 Braille characters.
