@@ -1,9 +1,11 @@
 // Finds out what a small one-dimensional cellular rule can produce: the rows that lead to a target,
-// the rings that stay still or merely shift, and the shortest patterns that can never arise.
+// the rings that stay still or merely shift, the shortest patterns that can never arise, and the
+// starting rows that fit a chart.
 //
 //     rule = Rule.elementary(110)
 //     rows = rule.predecessors(parse_row("011111"), :ring)
 //     patterns = rule.shortest_unreachable()
+//     starts = rule.starting_rows(parse_chart("???0??\n0111??"), :ring)
 //
 // A search that needs more than its budget fails with OutOfBudget.
 
@@ -11,7 +13,7 @@ pub module
 
 part src/rule, src/edges, src/text, src/overlap
 part src/count, src/predecessors, src/unreachable, src/rings, src/catalog
-part src/chart
+part src/chart, src/starting_rows
 part src/lemmas/walks, src/lemmas/strips, src/lemmas/ranks, src/lemmas/starts, src/lemmas/shifts
 part src/lemmas/seeds, src/lemmas/turns, src/lemmas/scan, src/lemmas/designs, src/lemmas/paths
 part src/lemmas/trails

@@ -10,7 +10,10 @@ pub type ChartRow = List<u8?>
 pub type BadChart =
   | no_rows
   | empty_row(Size)
+  | wrong_length(Size)
   | unknown_symbol_at(row: Size, cell: Size)
+  | unknown_border
+  | repeats_with_open_edges
   | unusable_free_mark
   | free_mark_in_alphabet
 
@@ -19,9 +22,77 @@ BadChart is Shown {
     match self {
       :no_rows => "the chart has no rows"
       :empty_row(row) => "row {row} has no cells"
+      :wrong_length(row) => "row {row} isn't as long as a step makes the row above it"
       :unknown_symbol_at(row, cell) => "cell {cell} of row {row} has an unknown symbol"
+      :unknown_border => "the border isn't one of the rule's symbols"
+      :repeats_with_open_edges => "a chart with open edges can't repeat"
       :unusable_free_mark => "the free mark isn't one character that can stand in a row"
       :free_mark_in_alphabet => "the free mark is also in the alphabet"
     }
   }
+}
+
+// What a chart search was asked, once that's known to make sense.
+type Query { rule: read Rule, chart: [ChartRow], edges: Edges, repeats: Bool }
+
+fn Query.new(rule: Rule, chart: [ChartRow], edges: Edges, repeats: Bool) -> Query fails BadChart {
+  if chart.is_empty() { fail :no_rows }
+  for down, row in chart {
+    if row.is_empty() { fail :empty_row(down) }
+    if down > 0 and row.size != chart[down - 1].size - rule.cells_lost(edges) {
+      fail :wrong_length(down)
+    }
+
+    if row.find_where(cell => cell is some(symbol) and symbol >= rule.symbols) is some(at) {
+      fail :unknown_symbol_at(down, at)
+    }
+  }
+
+  if edges is :border(cell) and cell >= rule.symbols { fail :unknown_border }
+  if repeats and edges is :open { fail :repeats_with_open_edges }
+
+  Query { rule, chart, edges, repeats }
+}
+
+// How much shorter a step makes a row.
+fn Rule.cells_lost(self, edges: Edges) -> Size {
+  if edges is :open { @width - 1 } else { 0 }
+}
+
+// How many cells a starting row has.
+fn Query.size(self) -> Size { @chart[0].size }
+
+// How many times a starting row has to be stepped to find out whether it fits.
+fn Query.steps(self) -> Size {
+  if @repeats { @chart.size } else { @chart.size - 1 }
+}
+
+fn Query.does_fit(self, row: [u8], edit meter: Meter) -> Bool fails OutOfBudget {
+  history = @history(row, edit meter)
+  meter.spend(history.size, times: row.size)
+  for at in 0..row.size {
+    if not @does_column_fit(history, at) { return false }
+  }
+
+  true
+}
+
+// Returns a row, and then each row that the chart's steps make from it.
+fn Query.history(self, row: [u8], edit meter: Meter) -> List<Row> fails OutOfBudget {
+  meter.spend(row.size)
+  var rows: List<Row> = [row]
+  for down in 0..@steps() {
+    meter.spend(@rule.width, times: row.size + 1)
+    rows.push(@rule.next_row(rows[down], @edges))
+  }
+
+  rows
+}
+
+fn Query.does_column_fit(self, history: [Row], at: Size) -> Bool {
+  for down, row in @chart {
+    if row.get(at) is some(some(symbol)) and history[down].get(at) != symbol { return false }
+  }
+
+  not @repeats or history[@chart.size].get(at) == history[0].get(at)
 }

@@ -128,8 +128,19 @@ pub fn Rule.step(self, row: [u8], edges: Edges) -> Row fails BadRow {
   claim if succeeds { @leads_to(row, result, edges) }
 
   @check_row(row, edges)
+  next = @next_row(row, edges)
+  if next.is_empty() { fail :too_short }
+  next
+}
+
+// The same, except that a row that's too short gives an empty one.
+fn Rule.next_row(self, row: [u8], edges: Edges) -> Row {
+  proved require are_digits(row, @symbols), not (edges is :border(cell) and cell >= @symbols)
+
+  if row.is_empty() { return [] }
+
   strip = @pad(row, edges)
-  if strip.size < @width { fail :too_short }
+  if strip.size < @width { return [] }
 
   List.filled_by(strip.size - @width + 1, at => @next_symbol(strip, at))
 }

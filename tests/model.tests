@@ -1,7 +1,7 @@
 // A slow, plain version of the package, written from SPEC.md. It has no graph, and uses nothing of
 // a Rule but its fields.
 import random
-import rowrules { Edges, OutOfBudget, Row, Rule, SteadyRing }
+import rowrules { Chart, Edges, OutOfBudget, Row, Rule, SteadyRing }
 
 // What a generated test draws in order to make a rule.
 pub data Sketch { symbols: FewSymbols, width: ShortWidth, seed: u64 }
@@ -113,3 +113,47 @@ pub fn steady_rings(rule: Rule, size: Int) -> List<SteadyRing> {
 
   rings.sorted_by(ring => (ring.shift.abs(), ring.shift < 0))
 }
+
+pub fn fits(rule: Rule, start: [u8], chart: Chart, edges: Edges, repeats: Bool) -> Bool {
+  var row = copy start
+  for given in chart {
+    if row.size != given.size { return false }
+    for at, cell in given {
+      if cell is some(symbol) and symbol != row[at] { return false }
+    }
+
+    row = step(rule, row, edges)
+  }
+
+  not repeats or row == start
+}
+
+pub fn starting_rows(rule: Rule, chart: Chart, edges: Edges, repeats: Bool) -> List<Row> {
+  all_rows(rule.symbols, chart[0].size).filter(row => fits(rule, row, chart, edges, repeats))
+}
+
+// Returns a chart of what follows from a row, with about one cell in `sparseness` given. It has
+// fewer rows than `height` if open edges leave no cells for more.
+pub fn chart_from(
+  rule: Rule,
+  start: [u8],
+  edges: Edges,
+  height: Int,
+  sparseness: Int,
+  edit rng: random.Rng,
+) -> Chart {
+  var chart = Chart(), row = copy start
+  while chart.size < height and not row.is_empty() {
+    chart.push(row.map(cell => if rng.below(sparseness) == 0 { cell } else { none }))
+    row = step(rule, row, edges)
+  }
+
+  chart
+}
+
+pub fn random_row(rule: Rule, size: Int, edit rng: random.Rng) -> Row {
+  List.filled_by(size, _ => u8(rng.below(rule.symbols)))
+}
+
+// Reads a chart that has a slash for each line break.
+pub fn chart(text: Str) -> Chart { rowrules.parse_chart(text.replace("/", "\n")) }

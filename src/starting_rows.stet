@@ -1,0 +1,64 @@
+// Counts and lists the starting rows that fit a chart.
+
+part of rowrules
+
+// Returns exactly how many starting rows fit a chart. A row fits if it agrees with every symbol
+// that's given in the top row, its step agrees with the second row, and so on. If the chart
+// `repeats`, the row after its last also has to be the starting row again.
+pub fn Rule.count_starting_rows(
+  self,
+  chart: [ChartRow],
+  edges: Edges,
+  repeats: Bool = false,
+  budget: Size = default_budget,
+) -> big.Nat fails BadChart | OutOfBudget {
+  query = Query.new(self, chart, edges, repeats)
+  var meter = Meter.new(budget)
+  query.count_by_trying(edit meter)
+}
+
+// Returns those rows, in dictionary order.
+pub fn Rule.starting_rows(
+  self,
+  chart: [ChartRow],
+  edges: Edges,
+  repeats: Bool = false,
+  limit: Limit = no_limit,
+  budget: Size = default_budget,
+) -> List<Row> fails BadChart | OutOfBudget {
+  query = Query.new(self, chart, edges, repeats)
+  var meter = Meter.new(budget)
+  query.list_by_trying(limit, edit meter)
+}
+
+// Returns whether there are any.
+pub fn Rule.can_fit(
+  self,
+  chart: [ChartRow],
+  edges: Edges,
+  repeats: Bool = false,
+  budget: Size = default_budget,
+) -> Bool fails BadChart | OutOfBudget {
+  rows = @starting_rows(chart, edges, repeats, limit: 1, budget: budget)
+  not rows.is_empty()
+}
+
+// Each row that's listed has been paid for, so the budget limits this list too.
+fn Query.count_by_trying(self, edit meter: Meter) -> big.Nat fails OutOfBudget {
+  big.Nat.from_u64(u64(@list_by_trying(no_limit, edit meter).size))
+}
+
+fn Query.list_by_trying(self, limit: Limit, edit meter: Meter) -> List<Row> fails OutOfBudget {
+  // This is none if there are more rows than any budget could try.
+  candidates = @rule.symbols.checked_pow(@size())
+
+  var rows = List<Row>(), number: Size = 0
+  while rows.size < limit and candidates != number {
+    meter.spend(@size())
+    row = digits_of(number, @rule.symbols, @size())
+    if @does_fit(row, edit meter) { rows.push(row) }
+    number += 1
+  }
+
+  rows
+}

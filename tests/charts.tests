@@ -1,0 +1,126 @@
+import random
+import rowrules { BadChart, Chart, Edges, OutOfBudget, Row, Rule, parse_row }
+import ./model { Sketch, chart }
+
+// Asks all three questions, and expects each to agree with the full list.
+fn expect_rows(rule: Rule, given: Chart, edges: Edges, repeats: Bool, rows: [Row]) {
+  expect rule.starting_rows(given, edges, repeats) == rows
+  expect rule.starting_rows(given, edges, repeats, limit: 3) == rows.first_items(3)
+  expect rule.count_starting_rows(given, edges, repeats).to_u64() == u64(rows.size)
+  expect rule.can_fit(given, edges, repeats) == (rows.size > 0)
+}
+
+fn expect_fits(rule: Rule, text: Str, edges: Edges, rows: Str, repeats: Bool = false) {
+  expect_rows(rule, chart(text), edges, repeats, rows.words().list().map(row => parse_row(row)))
+}
+
+test "a chart's cells can be given or free, in any row" {
+  rule = Rule.elementary(110)
+  expect_fits(rule, "??????/011111", :ring, "001011 001101 110101")
+  expect_fits(rule, "???0??/0111??", :ring, "001010 001011")
+  expect_fits(rule, "1?0", :ring, "100 110")
+}
+
+test "the edges apply at every step" {
+  rule = Rule.elementary(30)
+  expect_fits(rule, "??????/??????/011010", :border(0), "000111")
+  expect_fits(rule, "??????/??????/011010", each(:border(1), :ring), "")
+
+  sums = Rule.from_function(3, 2, cells => (cells[0] + cells[1]) % 3)
+  expect_fits(sums, "????/?2??/1??0", :border(2), "0202 1112 2022")
+  expect_fits(sums, "????/?2??/1??0", :ring, "0201 1110 2022")
+}
+
+test "with open edges, a pattern can arise after one step but not after two" {
+  rule = Rule.elementary(22)
+  expect_fits(rule, "?????????/1010111", :open, "010101001")
+  expect_fits(rule, "???????????/?????????/1010111", :open, "")
+}
+
+test "a repeating chart's starting row comes back after its last row, or sooner" {
+  rule = Rule.elementary(90)
+  expect_fits(rule, "??????", :ring, "000000 011011 101101 110110", repeats: true)
+  expect_fits(rule, "1?????/0?????", :ring, "100010 101000 110011 111001", repeats: true)
+  expect_fits(rule, "1?????/0?????", :border(0), "", repeats: true)
+
+  twice = rule.starting_rows(chart("??????/??????"), :ring, repeats: true)
+  expect rule.count_starting_rows(chart("??????/??????"), :ring, repeats: true).to_u64() == 16
+  expect twice.size == 16 and rule.still_rings(6).all(ring => twice.has(ring))
+}
+
+test "a puzzle has two solutions, until its last row is given" {
+  rule = Rule.elementary(30)
+  clues = "00010000001".char_list().map(clue => "{clue}???????????/").join("")
+  expect_fits(rule, "{clues}0???????????", :ring, "010011010001 011000010001")
+  expect_fits(rule, "{clues}001000000011", :ring, "010011010001")
+}
+
+type Height = Int where 1 <= it <= 5
+
+test "any short chart's starting rows agree with the model" (sketch: Sketch, height: Height) {
+  rule = sketch.rule()
+  var rng = random.new(sketch.seed)
+  expect_as_in_model(rule, 1 + rng.below(if rule.symbols == 2 { 9 } else { 6 }), height, edit rng)
+}
+
+test "every elementary rule's starting rows agree with the model" {
+  var rng = random.new(1)
+  for number in 0..256 {
+    expect_as_in_model(Rule.elementary(u8(number)), 9, 1 + rng.below(4), edit rng)
+  }
+}
+
+fn expect_as_in_model(rule: Rule, size: Int, height: Int, edit rng: random.Rng) {
+  for edges in model.all_edges {
+    start = model.random_row(rule, size, edit rng)
+    var given = model.chart_from(rule, start, edges, height, 1 + rng.below(8), edit rng)
+
+    // One clue is drawn by itself, so that sometimes nothing fits.
+    down = rng.below(given.size)
+    at = rng.below(given[down].size)
+    given[down][at] = u8(rng.below(rule.symbols))
+
+    for repeats in [false, true] {
+      if repeats and edges is :open { continue }
+      expect_rows(rule, given, edges, repeats, model.starting_rows(rule, given, edges, repeats))
+    }
+  }
+}
+
+test "any budget gives a chart's whole answer or none of it" {
+  rule = Rule.elementary(110)
+  given = chart("???/?1?/???")
+  edges = each(Edges.ring, :border(1))
+  model.expect_all_or_nothing(budget => rule.count_starting_rows(given, edges, budget: budget))
+  model.expect_all_or_nothing(budget => rule.starting_rows(given, edges, budget: budget))
+  model.expect_all_or_nothing(budget => rule.can_fit(given, edges, budget: budget))
+}
+
+fn expect_refused(given: Chart, edges: Edges, reason: BadChart, repeats: Bool = false) {
+  rule = Rule.elementary(110)
+  for budget in [0, rowrules.default_budget] {
+    expect refusal(() => rule.count_starting_rows(given, edges, repeats, budget)) == reason
+    expect refusal(() => rule.starting_rows(given, edges, repeats, budget: budget)) == reason
+    expect refusal(() => rule.can_fit(given, edges, repeats, budget)) == reason
+  }
+}
+
+fn refusal<T>(search: fn() -> T fails BadChart | OutOfBudget) -> BadChart? {
+  _ = search() catch BadChart(reason) { return reason }
+  none
+}
+
+test "a chart that makes no sense is refused, whatever the budget" {
+  expect_refused([], :ring, :no_rows)
+  expect_refused([[]], :ring, :empty_row(0))
+  expect_refused([[none, none], []], :open, :empty_row(1))
+  expect_refused(chart("????/???"), :ring, :wrong_length(1))
+  expect_refused(chart("???/???/????"), :border(0), :wrong_length(2))
+  expect_refused(chart("????/????"), :open, :wrong_length(1))
+  expect_refused(chart("???/?/?"), :open, :wrong_length(2))
+  expect_refused(chart("???/?2?"), :ring, :unknown_symbol_at(1, 1))
+  expect_refused(chart("??2/???"), :ring, :unknown_symbol_at(0, 2))
+  expect_refused(chart("?"), :border(2), :unknown_border)
+  expect_refused(chart("????/??"), :open, :repeats_with_open_edges, repeats: true)
+  expect "{BadChart.unknown_symbol_at(0, 2)}" == "cell 2 of row 0 has an unknown symbol"
+}
