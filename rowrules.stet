@@ -13,7 +13,7 @@ pub module
 
 part src/rule, src/edges, src/text, src/overlap
 part src/count, src/predecessors, src/unreachable, src/rings, src/catalog
-part src/chart, src/starting_rows
+part src/chart, src/starting_rows, src/sweep
 part src/lemmas/walks, src/lemmas/strips, src/lemmas/ranks, src/lemmas/starts, src/lemmas/shifts
 part src/lemmas/seeds, src/lemmas/turns, src/lemmas/scan, src/lemmas/designs, src/lemmas/paths
 part src/lemmas/trails
@@ -23,6 +23,7 @@ import unicode
 import ./src/budget as budgets { Meter }
 import ./src/node_set { NodeSet }
 import ./src/numbering { are_digits, digits, digits_of, number_of, value }
+import ./src/trellis as trellises { Trellis }
 
 // A row of cells, from left to right. A rule with n symbols calls them 0 to n - 1.
 pub type Row = List<u8>

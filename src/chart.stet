@@ -67,11 +67,18 @@ fn Query.steps(self) -> Size {
   if @repeats { @chart.size } else { @chart.size - 1 }
 }
 
-fn Query.does_fit(self, row: [u8], edit meter: Meter) -> Bool fails OutOfBudget {
-  history = @history(row, edit meter)
-  meter.spend(history.size, times: row.size)
-  for at in 0..row.size {
-    if not @does_column_fit(history, at) { return false }
+// Steps some cells as if they were the starting row, and compares their `first` and `last` few
+// columns with the chart's.
+fn Query.do_ends_fit(self, cells: [u8], first: Size, last: Size, edit meter: Meter) -> Bool
+    fails OutOfBudget {
+  history = @history(cells, edit meter)
+  meter.spend(history.size, times: first + last)
+  for at in 0..first {
+    if not @does_column_fit(history, at, at) { return false }
+  }
+
+  for at in cells.size - last..cells.size {
+    if not @does_column_fit(history, at, at + @size() - cells.size) { return false }
   }
 
   true
@@ -89,9 +96,10 @@ fn Query.history(self, row: [u8], edit meter: Meter) -> List<Row> fails OutOfBud
   rows
 }
 
-fn Query.does_column_fit(self, history: [Row], at: Size) -> Bool {
+// Whether the cells at `at` in a history agree with one of the chart's columns.
+fn Query.does_column_fit(self, history: [Row], at: Size, column: Size) -> Bool {
   for down, row in @chart {
-    if row.get(at) is some(some(symbol)) and history[down].get(at) != symbol { return false }
+    if row.get(column) is some(some(symbol)) and history[down].get(at) != symbol { return false }
   }
 
   not @repeats or history[@chart.size].get(at) == history[0].get(at)

@@ -14,7 +14,10 @@ pub fn Rule.count_starting_rows(
 ) -> big.Nat fails BadChart | OutOfBudget {
   query = Query.new(self, chart, edges, repeats)
   var meter = Meter.new(budget)
-  query.count_by_trying(edit meter)
+  if query.sweep(edit meter) is some(sweep) { return sweep.count(edit meter) }
+
+  rows = query.list_by_trying(no_limit, edit meter)
+  big.Nat.from_u64(u64(rows.size))
 }
 
 // Returns those rows, in dictionary order.
@@ -43,11 +46,6 @@ pub fn Rule.can_fit(
   not rows.is_empty()
 }
 
-// Each row that's listed has been paid for, so the budget limits this list too.
-fn Query.count_by_trying(self, edit meter: Meter) -> big.Nat fails OutOfBudget {
-  big.Nat.from_u64(u64(@list_by_trying(no_limit, edit meter).size))
-}
-
 fn Query.list_by_trying(self, limit: Limit, edit meter: Meter) -> List<Row> fails OutOfBudget {
   // This is none if there are more rows than any budget could try.
   candidates = @rule.symbols.checked_pow(@size())
@@ -56,7 +54,7 @@ fn Query.list_by_trying(self, limit: Limit, edit meter: Meter) -> List<Row> fail
   while rows.size < limit and candidates != number {
     meter.spend(@size())
     row = digits_of(number, @rule.symbols, @size())
-    if @does_fit(row, edit meter) { rows.push(row) }
+    if @do_ends_fit(row, row.size, 0, edit meter) { rows.push(row) }
     number += 1
   }
 

@@ -1,3 +1,4 @@
+import big
 import random
 import rowrules { BadChart, Chart, Edges, OutOfBudget, Row, Rule, parse_row }
 import ./model { Sketch, chart }
@@ -55,6 +56,28 @@ test "a puzzle has two solutions, until its last row is given" {
   expect_fits(rule, "{clues}001000000011", :ring, "010011010001")
 }
 
+fn free_rows(size: Int, height: Int) -> Chart { List.filled(height, List<u8?>.filled(size, none)) }
+
+fn cuff() -> Chart { free_rows(96, 4) + chart("0110????".repeat(12)) }
+
+test "a cuff's starting rows are counted, though there are far too many to try" {
+  rule = Rule.elementary(110)
+  expect rule.count_starting_rows(cuff(), :ring).to_u64() == 28005192317169
+  expect rule.count_starting_rows(cuff(), :border(0)).to_u64() == 3025154810512
+  expect rule.count_starting_rows(free_rows(96, 4), :ring, repeats: true).to_u64() == 5
+}
+
+test "a count that needs more than 64 bits is exact, and pays for its length" {
+  rule = Rule.elementary(30)
+  edges = each(:ring, Edges.border(1))
+  expect rule.count_starting_rows(free_rows(200, 3), edges) == big.Nat.from_u64(2).pow(200)
+
+  // These take as many links, but only the first has a long count.
+  (free, blank) = (free_rows(20_000, 1), chart("0".repeat(20_000)))
+  expect rule.count_starting_rows(free, edges, budget: 200_000) fails OutOfBudget { .. }
+  expect rule.count_starting_rows(blank, edges, budget: 200_000).to_u64() == 1
+}
+
 type Height = Int where 1 <= it <= 5
 
 test "any short chart's starting rows agree with the model" (sketch: Sketch, height: Height) {
@@ -89,7 +112,7 @@ fn expect_as_in_model(rule: Rule, size: Int, height: Int, edit rng: random.Rng) 
 
 test "any budget gives a chart's whole answer or none of it" {
   rule = Rule.elementary(110)
-  given = chart("???/?1?/???")
+  given = chart(each("??/?1/??", "?????/?1???"))  // The first is tried, and the second is swept.
   edges = each(Edges.ring, :border(1))
   model.expect_all_or_nothing(budget => rule.count_starting_rows(given, edges, budget: budget))
   model.expect_all_or_nothing(budget => rule.starting_rows(given, edges, budget: budget))

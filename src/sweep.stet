@@ -1,0 +1,88 @@
+// Solves a wide chart from left to right, without trying every row.
+//
+// Each step sees `width - 1` cells further, so a whole column of the chart is decided by one wide
+// window of the starting row. Those windows link up as a rule's own do, and each column allows only
+// some of them. So a row that fits is a walk from its first `span` cells, its *head*, to its last,
+// its *tail*. The columns whose windows reach past the row's ends are checked from those two.
+
+part of rowrules
+
+type Sweep {
+  query: Query,
+  // How many cells of the starting row a column's window has on each side of that column.
+  left: Size,
+  right: Size,
+  // Its place n is for the window that starts at cell n.
+  trellis: Trellis,
+}
+
+// Returns none if it's no more work to try every row, as when a window is wider than the chart.
+fn Query.sweep(self, edit meter: Meter) -> Sweep? fails OutOfBudget {
+  span = try Size.of(i128(@steps()) * (@rule.width - 1))
+
+  // A ring's sweep has to try every head with every tail.
+  if @size() <= if @edges is :ring { 2 * span } else { span } { return none }
+
+  // No budget could pay for more windows than a list can hold.
+  windows = try Size.of(try @rule.symbols.checked_pow(span + 1))
+
+  // With open edges, a row's cell n comes from the window that starts at cell n of the row above.
+  left = if @edges is :open { 0 } else { @steps() * @rule.left }
+  places = @size() - span
+
+  meter.spend(span + 1, times: windows)
+  var allowed = List<List<Bool>>()
+  for window in 0..windows {
+    history = @history(digits_of(window, @rule.symbols, span + 1), edit meter)
+    meter.spend(history.size, times: places)
+    allowed.push(List.filled_by(places, at => @does_column_fit(history, left, at + left)))
+  }
+
+  trellis = Trellis { symbols: @rule.symbols, nodes: windows / @rule.symbols, places, allowed }
+  Sweep { query: self, left, right: span - left, trellis }
+}
+
+fn Sweep.count(self, edit meter: Meter) -> big.Nat fails OutOfBudget {
+  var total = big.Nat.zero(), counts = List<big.Nat>()
+  for node in 0..@trellis.nodes {
+    head = @cells_of(node, edit meter)
+    if not @can_start_with(head, edit meter) { continue }
+
+    // Only a ring's tails depend on its head, so other edges are counted once.
+    if counts.is_empty() or @query.edges is :ring {
+      ends = @tails_for(head, edit meter)
+      counts = @trellis.count_walks(ends, edit meter)
+    }
+
+    total = trellises.add_counts(total, counts[node], edit meter)
+  }
+
+  total
+}
+
+fn Sweep.cells_of(self, node: Size, edit meter: Meter) -> Row fails OutOfBudget {
+  meter.spend(@left + @right)
+  digits_of(node, @query.rule.symbols, @left + @right)
+}
+
+// Checks the columns at the left end, unless this is a ring, where they depend on the tail too.
+fn Sweep.can_start_with(self, head: [u8], edit meter: Meter) -> Bool fails OutOfBudget {
+  @query.edges is :ring or @query.do_ends_fit(head, @left, 0, edit meter)
+}
+
+// Returns, for each node, whether the remaining columns fit if it's the tail.
+fn Sweep.tails_for(self, head: [u8], edit meter: Meter) -> List<Bool> fails OutOfBudget {
+  var ends = List<Bool>()
+  for node in 0..@trellis.nodes {
+    tail = @cells_of(node, edit meter)
+    ends.push(
+      if @query.edges is :ring {
+        @query.do_ends_fit(head + tail, @left, @right, edit meter)
+      } else {
+        @query.do_ends_fit(tail, 0, @right, edit meter)
+      }
+    )
+  }
+
+  ends
+}
