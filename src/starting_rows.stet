@@ -31,6 +31,8 @@ pub fn Rule.starting_rows(
 ) -> List<Row> fails BadChart | OutOfBudget {
   query = Query.new(self, chart, edges, repeats)
   var meter = Meter.new(budget)
+  if query.sweep(edit meter) is some(sweep) { return sweep.list(limit, edit meter) }
+
   query.list_by_trying(limit, edit meter)
 }
 

@@ -60,6 +60,41 @@ fn Sweep.count(self, edit meter: Meter) -> big.Nat fails OutOfBudget {
   total
 }
 
+// The counts say which link the nth walk takes at every turn, so this never enters a dead end.
+fn Sweep.list(self, limit: Limit, edit meter: Meter) -> List<Row> fails OutOfBudget {
+  var rows = List<Row>(), layers = List<List<Size>>()
+  for node in 0..@trellis.nodes {
+    if rows.size == limit { break }
+
+    head = @cells_of(node, edit meter)
+    if not @can_start_with(head, edit meter) { continue }
+
+    if layers.is_empty() or @query.edges is :ring {
+      ends = @tails_for(head, edit meter)
+      layers = @trellis.capped_counts(ends, limit, edit meter)
+    }
+
+    wanted = min(layers[@trellis.places][node], limit - rows.size)
+    for rank in 0..wanted { rows.push(@nth_row(node, rank, layers, edit meter)) }
+  }
+
+  rows
+}
+
+// Returns the row that has `rank` others with the same head before it.
+fn Sweep.nth_row(self, start: Size, rank: Size, layers: [List<Size>], edit meter: Meter) -> Row
+    fails OutOfBudget {
+  var row = @cells_of(start, edit meter), node = start, to_skip = rank
+  meter.spend(@trellis.symbols, times: @trellis.places)
+  for at in 0..@trellis.places {
+    (symbol, to) = @trellis.choose_link(node, at, layers[@trellis.places - 1 - at], edit to_skip)
+    row.push(symbol)
+    node = to
+  }
+
+  row
+}
+
 fn Sweep.cells_of(self, node: Size, edit meter: Meter) -> Row fails OutOfBudget {
   meter.spend(@left + @right)
   digits_of(node, @query.rule.symbols, @left + @right)

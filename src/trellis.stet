@@ -51,3 +51,48 @@ pub fn add_counts(a: big.Nat, b: big.Nat, edit meter: Meter) -> big.Nat fails Ou
   meter.spend(max(a.limbs.size, b.limbs.size))
   a.add(b)
 }
+
+// How many walks lead on from each node. Layer n is for those that have n places to go. The cap
+// keeps the counts small, and makes no difference to the first `cap` walks.
+pub fn Trellis.capped_counts(self, ends: [Bool], cap: Size, edit meter: Meter) -> List<List<Size>>
+    fails OutOfBudget {
+  meter.spend(@allowed.size, times: @places)
+
+  var layers = List<List<Size>>()
+  layers.push(List.filled_by(@nodes, node => if ends[node] { 1 } else { 0 }))
+  for at in reverse 0..@places {
+    later = layers[layers.size - 1]
+    var layer = List<Size>.filled(@nodes, 0)
+    for node in 0..@nodes {
+      var count: Size = 0
+      for symbol in 0..@symbols {
+        if @follow(node, symbol, at) is some(to) { count = min(count + later[to], cap) }
+      }
+
+      layer[node] = count
+    }
+
+    layers.push(layer)
+  }
+
+  layers
+}
+
+// Returns the symbol that a walk adds at `at` and the node that it reaches, if `to_skip` walks from
+// the same node come before it. It leaves `to_skip` as the number of those that add that symbol
+// too.
+pub fn Trellis.choose_link(
+  self,
+  node: Size,
+  at: Size,
+  later: [Size],
+  edit to_skip: Size,
+) -> (u8, Size) {
+  for symbol in 0..@symbols {
+    to = @follow(node, symbol, at) else continue
+    if to_skip < later[to] { return (u8(symbol), to) }
+    to_skip -= later[to]
+  }
+
+  panic("a walk's rank is less than the count of walks")
+}

@@ -67,6 +67,41 @@ test "a cuff's starting rows are counted, though there are far too many to try" 
   expect rule.count_starting_rows(free_rows(96, 4), :ring, repeats: true).to_u64() == 5
 }
 
+test "ten of a cuff's starting rows are listed, but all of them are too many to pay for" {
+  rule = Rule.elementary(110)
+  edges = each(:ring, Edges.border(0))
+  rows = rule.starting_rows(cuff(), edges, limit: 10)
+  expect Set.of(rows).size == 10 and rows.is_sorted()
+  expect rows.all(row => model.fits(rule, row, cuff(), edges, false))
+  expect rule.can_fit(cuff(), edges)
+  expect rule.starting_rows(cuff(), edges) fails OutOfBudget { budget: rowrules.default_budget }
+}
+
+test "all three questions about a cuff run out of a small budget" {
+  rule = Rule.elementary(110)
+  edges = each(:ring, Edges.border(0))
+  expect rule.count_starting_rows(cuff(), edges, budget: 100) fails OutOfBudget { budget: 100 }
+  expect rule.starting_rows(cuff(), edges, limit: 10, budget: 100) fails OutOfBudget { budget: 100 }
+  expect rule.can_fit(cuff(), edges, budget: 100) fails OutOfBudget { budget: 100 }
+}
+
+test "a long chart that only gives its second row has that row's predecessors" (sketch: Sketch) {
+  rule = sketch.rule()
+  var rng = random.new(sketch.seed)
+  start = model.random_row(rule, 60, edit rng)
+  for edges in model.all_edges {
+    target = rule.step(start, edges)
+    given = free_rows(60, 1) + [target.map(cell => some(cell))]
+    expect rule.count_starting_rows(given, edges) == rule.count_predecessors(target, edges)
+    expect rule.starting_rows(given, edges, limit: 3).all(row => rule.step(row, edges) == target)
+  }
+}
+
+test "all 256 symbols can be used in a chart" {
+  rule = Rule.new(256, 1, List.filled_by(256, symbol => u8(255 - symbol)))
+  expect_rows(rule, [[none, 255], [0, none]], :border(255), true, [[255, 255]])
+}
+
 test "a count that needs more than 64 bits is exact, and pays for its length" {
   rule = Rule.elementary(30)
   edges = each(:ring, Edges.border(1))
@@ -90,6 +125,17 @@ test "every elementary rule's starting rows agree with the model" {
   var rng = random.new(1)
   for number in 0..256 {
     expect_as_in_model(Rule.elementary(u8(number)), 9, 1 + rng.below(4), edit rng)
+  }
+}
+
+test "charts that are just wide enough to be swept agree with the model" {
+  set_time_limit(120s)
+  var rng = random.new(2)
+  for (width, height) in [(2, 5), (2, 6), (3, 3), (3, 4), (4, 2), (4, 3)] {
+    for left in 0..width {
+      rule = Rule.from_function(2, width, _ => u8(rng.below(2)), left)
+      for size in 10..=13 { expect_as_in_model(rule, size, height, edit rng) }
+    }
   }
 }
 
