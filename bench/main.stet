@@ -1,6 +1,6 @@
 // Times each call on a large input, or until the default budget runs out.
 import random
-import rowrules { OutOfBudget, Rule }
+import rowrules { Chart, Edges, OutOfBudget, Rule }
 
 fn main() {
   var rng = random.new(1)
@@ -43,6 +43,25 @@ fn main() {
   ] {
     other = Rule.from_function(symbols, width, _ => u8(rng.below(symbols)))
     report("unreachable, {symbols} symbols, width {width}", () => other.shortest_unreachable().size)
+  }
+
+  for (size, height) in [
+    (96, 5),
+    (96, 6),
+    (96, 8),
+    (96, 9),
+    (12, 30),
+    (15, 30),
+    (16, 30),
+    (20_000, 2),
+  ] {
+    free: Chart = List.filled(height, List<u8?>.filled(size, none))
+    for edges in [Edges.ring, Edges.border(0)] {
+      report(
+        "bits in the count for a chart of {size} by {height}, {edges}",
+        () => rule.count_starting_rows(free, edges).bit_length(),
+      )
+    }
   }
 }
 

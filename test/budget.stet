@@ -1,8 +1,14 @@
 // Checks that a small budget keeps every search short, however large the rule. This times the
 // searches, and so also catches work that no claim has put a price on.
-import rowrules { Edges, OutOfBudget, Rule }
+import rowrules { Chart, Edges, OutOfBudget, Rule }
 
-type Search = predecessors(Edges) | shortest_unreachable | shifting_rings(Int) | steady_rings
+type Search =
+  | predecessors(Edges)
+  | shortest_unreachable
+  | shifting_rings(Int)
+  | steady_rings
+  | count_starting_rows(Edges, height: Size)
+  | starting_rows(Edges, height: Size)
 
 const searches: List<Search> = [
   :predecessors(:open),
@@ -13,6 +19,14 @@ const searches: List<Search> = [
   :shifting_rings(0),
   :shifting_rings(50),
   :steady_rings,
+  :count_starting_rows(:ring, 1),
+  :count_starting_rows(:ring, 2),
+  :count_starting_rows(:border(0), 2),
+  :count_starting_rows(:border(0), 10),
+  :starting_rows(:ring, 1),
+  :starting_rows(:ring, 2),
+  :starting_rows(:border(0), 2),
+  :starting_rows(:border(0), 10),
 ]
 
 fn main() -> u8 {
@@ -54,5 +68,13 @@ fn run(rule: Rule, search: Search, budget: Size) {
     :shortest_unreachable => _ = rule.shortest_unreachable(budget: budget)
     :shifting_rings(shift) => _ = rule.shifting_rings(100, shift, budget: budget)
     :steady_rings => _ = rule.steady_rings(100, budget)
+    :count_starting_rows(edges, height) => {
+      _ = rule.count_starting_rows(free_chart(height), edges, budget: budget)
+    }
+    :starting_rows(edges, height) =>
+      _ = rule.starting_rows(free_chart(height), edges, budget: budget)
   }
 }
+
+// At two rows, this is wide enough to be swept under each of the rules.
+fn free_chart(height: Size) -> Chart { List.filled(height, List<u8?>.filled(50, none)) }
