@@ -32,12 +32,52 @@ BadChart is Shown {
   }
 }
 
+// Whether a starting row fits a chart. This is what the claims mean by that.
+pub spec fn Rule.fits(self, row: [u8], chart: [ChartRow], edges: Edges, repeats: Bool) -> Bool {
+  @accepts(row, edges)
+    and (not repeats or @after(row, edges, chart.size) == row)
+    and every down in 0..chart.size { agrees(@after(row, edges, down), chart[down]) }
+}
+
+spec fn agrees(row: [u8], given: [u8?]) -> Bool {
+  row.size == given.size and every at in 0..given.size {
+    if given[at] is some(symbol) { row[at] == symbol }
+  }
+}
+
+// Whether a chart makes sense for this rule and these edges.
+pub spec fn Rule.accepts_chart(self, chart: [ChartRow], edges: Edges, repeats: Bool) -> Bool {
+  chart.size > 0
+    and not (edges is :border(cell) and cell >= @symbols)
+    and not (repeats and edges is :open)
+    and every down in 0..chart.size { @accepts_chart_row(chart, down, edges) }
+}
+
+spec fn Rule.accepts_chart_row(self, chart: [ChartRow], down: Int, edges: Edges) -> Bool {
+  row = chart.get(down) else return false
+  lost = if edges is :open { @width - 1 } else { 0 }
+  row.size > 0
+    and (down == 0 or row.size == chart[down - 1].size - lost)
+    and every cell in row { not (cell is some(symbol) and symbol >= @symbols) }
+}
+
 // What a chart search was asked, once that's known to make sense.
 type Query { rule: read Rule, chart: [ChartRow], edges: Edges, repeats: Bool }
+  claim @rule.accepts_chart(@chart, @edges, @repeats)
 
 fn Query.new(rule: Rule, chart: [ChartRow], edges: Edges, repeats: Bool) -> Query fails BadChart {
+  claim succeeds == rule.accepts_chart(chart, edges, repeats)
+  claim if succeeds {
+    identical(result.rule, rule)
+      and result.chart == chart
+      and result.edges == edges
+      and result.repeats == repeats
+  }
+
   if chart.is_empty() { fail :no_rows }
   for down, row in chart {
+    invariant every above in 0..down { rule.accepts_chart_row(chart, above, edges) }
+
     if row.is_empty() { fail :empty_row(down) }
     if down > 0 and row.size != chart[down - 1].size - rule.cells_lost(edges) {
       fail :wrong_length(down)
@@ -71,6 +111,9 @@ fn Query.steps(self) -> Size {
 // columns with the chart's.
 fn Query.do_ends_fit(self, cells: [u8], first: Size, last: Size, edit meter: Meter) -> Bool
     fails OutOfBudget {
+  proved require are_digits(cells, @rule.symbols), first + last <= cells.size <= @size()
+  claim if succeeds { result == @ends_fit(cells, first, last) }
+
   history = @history(cells, edit meter)
   meter.spend(history.size, times: first + last)
   for at in 0..first {
@@ -86,9 +129,15 @@ fn Query.do_ends_fit(self, cells: [u8], first: Size, last: Size, edit meter: Met
 
 // Returns a row, and then each row that the chart's steps make from it.
 fn Query.history(self, row: [u8], edit meter: Meter) -> List<Row> fails OutOfBudget {
+  proved require are_digits(row, @rule.symbols)
+  claim if succeeds { @is_history(result, row) }
+
   meter.spend(row.size)
   var rows: List<Row> = [row]
   for down in 0..@steps() {
+    invariant rows.size == down + 1
+    invariant every done in 0..rows.size { rows[done] == @rule.after(row, @edges, done) }
+
     meter.spend(@rule.width, times: row.size + 1)
     rows.push(@rule.next_row(rows[down], @edges))
   }
@@ -98,9 +147,35 @@ fn Query.history(self, row: [u8], edit meter: Meter) -> List<Row> fails OutOfBud
 
 // Whether the cells at `at` in a history agree with one of the chart's columns.
 fn Query.does_column_fit(self, history: [Row], at: Size, column: Size) -> Bool {
+  proved require history.size > 0, @is_history(history, history[0])
+  claim result == @column_fits(history[0], at, column)
+
   for down, row in @chart {
     if row.get(column) is some(some(symbol)) and history[down].get(at) != symbol { return false }
   }
 
   not @repeats or history[@chart.size].get(at) == history[0].get(at)
+}
+
+spec fn Query.fits(self, row: [u8]) -> Bool { @rule.fits(row, @chart, @edges, @repeats) }
+
+spec fn Query.is_history(self, rows: [Row], start: [u8]) -> Bool {
+  rows.size == @steps() + 1
+    and every down in 0..rows.size { rows[down] == @rule.after(start, @edges, down) }
+}
+
+spec fn Query.column_fits(self, cells: [u8], at: Int, column: Int) -> Bool {
+  (not @repeats or @rule.after(cells, @edges, @chart.size).get(at) == cells.get(at))
+    and every down in 0..@chart.size {
+      if @chart[down].get(column) is some(some(symbol)) {
+        @rule.after(cells, @edges, down).get(at) == symbol
+      }
+    }
+}
+
+spec fn Query.ends_fit(self, cells: [u8], first: Int, last: Int) -> Bool {
+  (every at in 0..first { @column_fits(cells, at, at) })
+    and every at in cells.size - last..cells.size {
+      @column_fits(cells, at, at + @size() - cells.size)
+    }
 }

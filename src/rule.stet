@@ -125,7 +125,9 @@ pub fn Rule.elementary(number: u8) -> Rule {
 pub fn Rule.step(self, row: [u8], edges: Edges) -> Row fails BadRow {
   claim never panics
   claim succeeds == (@accepts(row, edges) and (edges is not :open or row.size >= @width))
-  claim if succeeds { @leads_to(row, result, edges) }
+  claim if succeeds {
+    @leads_to(row, result, edges) and result == @after(row, edges, 1)
+  }
 
   @check_row(row, edges)
   next = @next_row(row, edges)
@@ -136,6 +138,7 @@ pub fn Rule.step(self, row: [u8], edges: Edges) -> Row fails BadRow {
 // The same, except that a row that's too short gives an empty one.
 fn Rule.next_row(self, row: [u8], edges: Edges) -> Row {
   proved require are_digits(row, @symbols), not (edges is :border(cell) and cell >= @symbols)
+  claim result == @next(row, edges)
 
   if row.is_empty() { return [] }
 
@@ -155,6 +158,22 @@ fn Rule.next_symbol(self, strip: [u8], at: Size) -> u8 {
 // Whether `row` steps to `target`. This is what the claims mean by a predecessor.
 pub spec fn Rule.leads_to(self, row: [u8], target: [u8], edges: Edges) -> Bool {
   @accepts(row, edges) and target.size > 0 and @yields(@strip(row, edges), target)
+}
+
+// The row that this many steps lead to.
+pub spec fn Rule.after(self, row: [u8], edges: Edges, steps: Int) -> [u8] {
+  claim if are_digits(row, @symbols) { are_digits(result, @symbols) }
+
+  if steps <= 0 { row } else { @next(@after(row, edges, steps - 1), edges) }
+}
+
+spec fn Rule.next(self, row: [u8], edges: Edges) -> [u8] {
+  claim are_digits(result, @symbols)
+  claim result.size == if edges is :open { max(row.size - (@width - 1), 0) } else { row.size }
+
+  strip = @strip(row, edges)
+  places = range_list(0, max(strip.size - (@width - 1), 0))
+  places.map(at => @table.get(value(strip[at..at + @width], @symbols)) else 0)
 }
 
 pub spec fn Rule.has_no_predecessor(self, target: [u8], edges: Edges) -> Bool {

@@ -49,16 +49,45 @@ pub fn Rule.can_fit(
 }
 
 fn Query.list_by_trying(self, limit: Limit, edit meter: Meter) -> List<Row> fails OutOfBudget {
+  claim if succeeds {
+    @are_in_position(result) and result.size == min(@fit_count(), limit)
+  }
+
   // This is none if there are more rows than any budget could try.
   candidates = @rule.symbols.checked_pow(@size())
 
   var rows = List<Row>(), number: Size = 0
   while rows.size < limit and candidates != number {
+    // The rows so far are just those that fit and have a lower number.
+    invariant @are_in_position(rows) and rows.size == @fits_below(number) and rows.size <= limit
+    invariant number <= @rule.symbols.power(@size()) and number <= meter.paid_since(old meter)
+    decreases meter.steps_left
+
     meter.spend(@size())
     row = digits_of(number, @rule.symbols, @size())
+    proof numbering.value_of_digits(number, @rule.symbols, @size())
+    proof @fits_by_columns(row)
     if @do_ends_fit(row, row.size, 0, edit meter) { rows.push(row) }
     number += 1
   }
 
+  proof @fits_below_grows(number, @rule.symbols.power(@size()))
   rows
+}
+
+// How many of all the rows that are as long as the chart's top row fit it.
+pub spec fn Rule.fit_count(self, chart: [ChartRow], edges: Edges, repeats: Bool) -> Int {
+  top = chart.first() else return 0
+  @fits_below(@symbols.power(top.size), chart, edges, repeats)
+}
+
+// How many of those are less than `bound`, when they're read as numbers.
+spec fn Rule.fits_below(self, bound: Int, chart: [ChartRow], edges: Edges, repeats: Bool) -> Int {
+  decreases bound
+  claim result >= 0
+
+  if bound <= 0 or chart.size == 0 { return 0 }
+
+  own = if @fits(digits(bound - 1, @symbols, chart[0].size), chart, edges, repeats) { 1 } else { 0 }
+  @fits_below(bound - 1, chart, edges, repeats) + own
 }

@@ -15,6 +15,7 @@ type Sweep {
   // Its place n is for the window that starts at cell n.
   trellis: Trellis,
 }
+  claim @query.size() > (@left + @right) * if @query.edges is :ring { 2 } else { 1 }
 
 // Returns none if it's no more work to try every row, as when a window is wider than the chart.
 fn Query.sweep(self, edit meter: Meter) -> Sweep? fails OutOfBudget {
@@ -41,6 +42,9 @@ fn Query.sweep(self, edit meter: Meter) -> Sweep? fails OutOfBudget {
   trellis = Trellis { symbols: @rule.symbols, nodes: windows / @rule.symbols, places, allowed }
   Sweep { query: self, left, right: span - left, trellis }
 }
+
+// How many cells a node has.
+fn Sweep.span(self) -> Size { @left + @right }
 
 fn Sweep.count(self, edit meter: Meter) -> big.Nat fails OutOfBudget {
   var total = big.Nat.zero(), counts = List<big.Nat>()
@@ -96,17 +100,23 @@ fn Sweep.nth_row(self, start: Size, rank: Size, layers: [List<Size>], edit meter
 }
 
 fn Sweep.cells_of(self, node: Size, edit meter: Meter) -> Row fails OutOfBudget {
-  meter.spend(@left + @right)
-  digits_of(node, @query.rule.symbols, @left + @right)
+  claim if succeeds { result == digits(node, @query.rule.symbols, @span()) }
+
+  meter.spend(@span())
+  digits_of(node, @query.rule.symbols, @span())
 }
 
 // Checks the columns at the left end, unless this is a ring, where they depend on the tail too.
 fn Sweep.can_start_with(self, head: [u8], edit meter: Meter) -> Bool fails OutOfBudget {
+  proved require head.size == @span(), are_digits(head, @query.rule.symbols)
+
   @query.edges is :ring or @query.do_ends_fit(head, @left, 0, edit meter)
 }
 
 // Returns, for each node, whether the remaining columns fit if it's the tail.
 fn Sweep.tails_for(self, head: [u8], edit meter: Meter) -> List<Bool> fails OutOfBudget {
+  proved require head.size == @span(), are_digits(head, @query.rule.symbols)
+
   var ends = List<Bool>()
   for node in 0..@trellis.nodes {
     tail = @cells_of(node, edit meter)
