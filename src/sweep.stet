@@ -34,12 +34,14 @@ fn Query.sweep(self, edit meter: Meter) -> Sweep? fails OutOfBudget {
   meter.spend(span + 1, times: windows)
   var allowed = List<List<Bool>>()
   for window in 0..windows {
+    invariant allowed.size == window and every marks in allowed { marks.size == places }
+
     history = @history(digits_of(window, @rule.symbols, span + 1), edit meter)
     meter.spend(history.size, times: places)
     allowed.push(List.filled_by(places, at => @does_column_fit(history, left, at + left)))
   }
 
-  trellis = Trellis { symbols: @rule.symbols, nodes: windows / @rule.symbols, places, allowed }
+  trellis = Trellis.new(@rule.symbols, windows / @rule.symbols, places, allowed)
   Sweep { query: self, left, right: span - left, trellis }
 }
 
@@ -66,34 +68,47 @@ fn Sweep.count(self, edit meter: Meter) -> big.Nat fails OutOfBudget {
 
 // The counts say which link the nth walk takes at every turn, so this never enters a dead end.
 fn Sweep.list(self, limit: Limit, edit meter: Meter) -> List<Row> fails OutOfBudget {
-  var rows = List<Row>(), layers = List<List<Size>>()
+  var rows = List<Row>(), counts = trellises.WalkCounts { ends: [], cap: limit, layers: [] }
   for node in 0..@trellis.nodes {
+    invariant counts.cap == limit and (counts.layers.size == 0 or @trellis.is_complete(counts))
+
     if rows.size == limit { break }
 
     head = @cells_of(node, edit meter)
     if not @can_start_with(head, edit meter) { continue }
 
-    if layers.is_empty() or @query.edges is :ring {
+    if counts.layers.is_empty() or @query.edges is :ring {
       ends = @tails_for(head, edit meter)
-      layers = @trellis.capped_counts(ends, limit, edit meter)
+      counts = @trellis.capped_counts(ends, limit, edit meter)
     }
 
-    wanted = min(layers[@trellis.places][node], limit - rows.size)
-    for rank in 0..wanted { rows.push(@nth_row(node, rank, layers, edit meter)) }
+    wanted = min(counts.layers[@trellis.places][node], limit - rows.size)
+    for rank in 0..wanted { rows.push(@nth_row(node, rank, counts, edit meter)) }
   }
 
   rows
 }
 
 // Returns the row that has `rank` others with the same head before it.
-fn Sweep.nth_row(self, start: Size, rank: Size, layers: [List<Size>], edit meter: Meter) -> Row
-    fails OutOfBudget {
+fn Sweep.nth_row(
+  self,
+  start: Size,
+  rank: Size,
+  counts: trellises.WalkCounts,
+  edit meter: Meter,
+) -> Row fails OutOfBudget {
+  proved require @trellis.is_complete(counts), start < @trellis.nodes
+  proved require rank < min(@trellis.walks(start, 0, counts.ends), counts.cap)
+
   var row = @cells_of(start, edit meter), node = start, to_skip = rank
   meter.spend(@trellis.symbols, times: @trellis.places)
   for at in 0..@trellis.places {
-    (symbol, to) = @trellis.choose_link(node, at, layers[@trellis.places - 1 - at], edit to_skip)
+    invariant node < @trellis.nodes
+      and to_skip < min(@trellis.walks(node, at, counts.ends), counts.cap)
+
+    symbol = @trellis.choose_link(node, at, counts, edit to_skip)
     row.push(symbol)
-    node = to
+    node = (node * @trellis.symbols + symbol) % @trellis.nodes
   }
 
   row
@@ -116,9 +131,12 @@ fn Sweep.can_start_with(self, head: [u8], edit meter: Meter) -> Bool fails OutOf
 // Returns, for each node, whether the remaining columns fit if it's the tail.
 fn Sweep.tails_for(self, head: [u8], edit meter: Meter) -> List<Bool> fails OutOfBudget {
   proved require head.size == @span(), are_digits(head, @query.rule.symbols)
+  claim if succeeds { result.size == @trellis.nodes }
 
   var ends = List<Bool>()
   for node in 0..@trellis.nodes {
+    invariant ends.size == node
+
     tail = @cells_of(node, edit meter)
     ends.push(
       if @query.edges is :ring {

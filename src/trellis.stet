@@ -7,16 +7,36 @@ import big
 import ./budget { Meter, OutOfBudget }
 import ./numbering { Base }
 
-pub data Trellis {
+pub type Trellis {
+  pub readonly symbols: Base,
+  pub readonly nodes: Size,
+  pub readonly places: Size,
+  // For each window, whether it's allowed at each place.
+  allowed: List<List<Bool>>,
+}
+  claim @allowed.size == @nodes * @symbols and every marks in @allowed { marks.size == @places }
+
+pub fn Trellis.new(
   symbols: Base,
   nodes: Size,
   places: Size,
-  // For each window, whether it's allowed at each place.
-  allowed: List<List<Bool>>,
+  take allowed: List<List<Bool>>,
+) -> Trellis {
+  proved require allowed.size == nodes * symbols, every marks in allowed { marks.size == places }
+  claim result.symbols == symbols and result.nodes == nodes and result.places == places
+  claim every window in 0..allowed.size {
+    every at in 0..places { result.allows(window, at) == allowed[window][at] }
+  }
+
+  Trellis { symbols, nodes, places, allowed }
 }
 
 // Returns the node that adding a symbol leads to, or none if this place doesn't allow that.
 fn Trellis.follow(self, node: Size, symbol: Size, at: Size) -> Size? {
+  proved require node < @nodes, symbol < @symbols, at < @places
+  claim (result is not none) == @allows(node * @symbols + symbol, at)
+  claim if result is some(to) { to < @nodes and to == (node * @symbols + symbol) % @nodes }
+
   window = node * @symbols + symbol
   if @allowed[window][at] { window % @nodes } else { none }
 }
@@ -24,14 +44,24 @@ fn Trellis.follow(self, node: Size, symbol: Size, at: Size) -> Size? {
 // Counts the walks from every node, working back from the last place.
 pub fn Trellis.count_walks(self, ends: [Bool], edit meter: Meter) -> List<big.Nat>
     fails OutOfBudget {
+  proved require ends.size == @nodes
+  claim if succeeds { @are_counts(result, 0, ends) }
+
   meter.spend(@allowed.size, times: @places)
 
   var counts = List.filled_by(@nodes, node => big.Nat.from_u64(if ends[node] { 1 } else { 0 }))
   for at in reverse 0..@places {
+    invariant @are_counts(counts, at, ends)
+
     var earlier = List<big.Nat>()
     for node in 0..@nodes {
+      invariant earlier.size == node
+      invariant every done in 0..node { earlier[done].value() == @walks(done, at, ends) }
+
       var count = big.Nat.zero()
       for symbol in 0..@symbols {
+        invariant count.value() == @walks_below(node, symbol, at, ends)
+
         if @follow(node, symbol, at) is some(to) {
           count = add_counts(count, counts[to], edit meter)
         }
@@ -48,24 +78,45 @@ pub fn Trellis.count_walks(self, ends: [Bool], edit meter: Meter) -> List<big.Na
 
 // A count can be as long as the row, so adding costs a step for each 64 bits.
 pub fn add_counts(a: big.Nat, b: big.Nat, edit meter: Meter) -> big.Nat fails OutOfBudget {
+  claim if succeeds { result.value() == a.value() + b.value() }
+
   meter.spend(max(a.limbs.size, b.limbs.size))
   a.add(b)
 }
 
 // How many walks lead on from each node. Layer n is for those that have n places to go. The cap
 // keeps the counts small, and makes no difference to the first `cap` walks.
-pub fn Trellis.capped_counts(self, ends: [Bool], cap: Size, edit meter: Meter) -> List<List<Size>>
-    fails OutOfBudget {
+pub data WalkCounts { ends: List<Bool>, cap: Size, layers: List<List<Size>> }
+
+pub fn Trellis.capped_counts(
+  self,
+  take ends: List<Bool>,
+  cap: Size,
+  edit meter: Meter,
+) -> WalkCounts fails OutOfBudget {
+  proved require ends.size == @nodes, cap >= 1
+  claim if succeeds {
+    result.ends == ends and result.cap == cap and @is_complete(result)
+  }
+
   meter.spend(@allowed.size, times: @places)
 
   var layers = List<List<Size>>()
   layers.push(List.filled_by(@nodes, node => if ends[node] { 1 } else { 0 }))
   for at in reverse 0..@places {
+    invariant layers.size == @places - at + 1
+    invariant every n in 0..layers.size { @is_layer(layers[n], @places - n, ends, cap) }
+
     later = layers[layers.size - 1]
     var layer = List<Size>.filled(@nodes, 0)
     for node in 0..@nodes {
+      invariant layer.size == @nodes
+      invariant every done in 0..node { layer[done] == min(@walks(done, at, ends), cap) }
+
       var count: Size = 0
       for symbol in 0..@symbols {
+        invariant count == min(@walks_below(node, symbol, at, ends), cap)
+
         if @follow(node, symbol, at) is some(to) { count = min(count + later[to], cap) }
       }
 
@@ -75,24 +126,76 @@ pub fn Trellis.capped_counts(self, ends: [Bool], cap: Size, edit meter: Meter) -
     layers.push(layer)
   }
 
-  layers
+  WalkCounts { ends, cap, layers }
 }
 
-// Returns the symbol that a walk adds at `at` and the node that it reaches, if `to_skip` walks from
-// the same node come before it. It leaves `to_skip` as the number of those that add that symbol
-// too.
+// Returns the symbol that a walk adds at `at`, if `to_skip` walks from the same node come before
+// it. It leaves `to_skip` as the number of those that add that symbol too.
 pub fn Trellis.choose_link(
   self,
   node: Size,
   at: Size,
-  later: [Size],
+  counts: WalkCounts,
   edit to_skip: Size,
-) -> (u8, Size) {
+) -> u8 {
+  proved require @is_complete(counts), node < @nodes, at < @places
+  proved require to_skip < min(@walks(node, at, counts.ends), counts.cap)
+  claim result < @symbols and @allows(node * @symbols + result, at)
+  claim to_skip == old to_skip - @walks_below(node, result, at, counts.ends)
+  claim to_skip < @walks((node * @symbols + result) % @nodes, at + 1, counts.ends)
+
+  later = counts.layers[@places - 1 - at]
   for symbol in 0..@symbols {
+    invariant to_skip == old to_skip - @walks_below(node, symbol, at, counts.ends)
+
     to = @follow(node, symbol, at) else continue
-    if to_skip < later[to] { return (u8(symbol), to) }
+    if to_skip < later[to] { return u8(symbol) }
     to_skip -= later[to]
   }
 
   panic("a walk's rank is less than the count of walks")
+}
+
+pub spec fn Trellis.allows(self, window: Int, at: Int) -> Bool {
+  0 <= window < @allowed.size and 0 <= at < @places and @allowed[window][at]
+}
+
+// How many walks lead from a node at place `at` to one of the ends.
+pub spec fn Trellis.walks(self, node: Int, at: Int, ends: [Bool]) -> Int {
+  decreases (max(@places - at, 0), @symbols + 1)
+  claim result >= 0
+
+  if at >= @places {
+    return if ends.get(node) == true { 1 } else { 0 }
+  }
+
+  @walks_below(node, @symbols, at, ends)
+}
+
+// How many of those begin by adding a symbol that's less than `bound`.
+pub spec fn Trellis.walks_below(self, node: Int, bound: Int, at: Int, ends: [Bool]) -> Int {
+  decreases (max(@places - at, 0), bound)
+  claim result >= 0
+
+  if bound <= 0 or at >= @places { return 0 }
+
+  window = node * @symbols + bound - 1
+  onward = if @allows(window, at) { @walks(window % @nodes, at + 1, ends) } else { 0 }
+  @walks_below(node, bound - 1, at, ends) + onward
+}
+
+pub spec fn Trellis.are_counts(self, counts: [big.Nat], at: Int, ends: [Bool]) -> Bool {
+  counts.size == @nodes
+    and every node in 0..counts.size { counts[node].value() == @walks(node, at, ends) }
+}
+
+pub spec fn Trellis.is_complete(self, counts: WalkCounts) -> Bool {
+  counts.layers.size == @places + 1 and every n in 0..counts.layers.size {
+    @is_layer(counts.layers[n], @places - n, counts.ends, counts.cap)
+  }
+}
+
+spec fn Trellis.is_layer(self, layer: [Size], at: Int, ends: [Bool], cap: Int) -> Bool {
+  layer.size == @nodes
+    and every node in 0..layer.size { layer[node] == min(@walks(node, at, ends), cap) }
 }
