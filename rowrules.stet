@@ -16,7 +16,8 @@ part src/count, src/predecessors, src/unreachable, src/rings, src/catalog
 part src/chart, src/starting_rows, src/sweep
 part src/lemmas/walks, src/lemmas/strips, src/lemmas/ranks, src/lemmas/starts, src/lemmas/shifts
 part src/lemmas/seeds, src/lemmas/turns, src/lemmas/scan, src/lemmas/designs, src/lemmas/paths
-part src/lemmas/trails, src/lemmas/columns, src/lemmas/fitting
+part src/lemmas/trails, src/lemmas/columns, src/lemmas/fitting, src/lemmas/cones
+part src/lemmas/sweeps
 
 import big
 import unicode

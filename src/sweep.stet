@@ -16,9 +16,25 @@ type Sweep {
   trellis: Trellis,
 }
   claim @query.size() > (@left + @right) * if @query.edges is :ring { 2 } else { 1 }
+  claim @left == @query.steps() * @query.rule.left_reach(@query.edges)
+  claim @right == @query.steps() * @query.rule.right_reach(@query.edges)
+  claim @trellis.symbols == @query.rule.symbols
+    and @trellis.places == @query.size() - (@left + @right)
+  claim @trellis.nodes == @trellis.symbols.power(@left + @right)
+  claim every window in 0..@trellis.nodes * @trellis.symbols {
+    every at in 0..@trellis.places {
+      @trellis.allows(window, at) == @query.column_fits(
+        digits(window, @trellis.symbols, @left + @right + 1),
+        @left,
+        at + @left,
+      )
+    }
+  }
 
 // Returns none if it's no more work to try every row, as when a window is wider than the chart.
 fn Query.sweep(self, edit meter: Meter) -> Sweep? fails OutOfBudget {
+  claim if succeeds and result is some(made) { identical(made.query, self) }
+
   span = try Size.of(i128(@steps()) * (@rule.width - 1))
 
   // A ring's sweep has to try every head with every tail.
@@ -35,6 +51,11 @@ fn Query.sweep(self, edit meter: Meter) -> Sweep? fails OutOfBudget {
   var allowed = List<List<Bool>>()
   for window in 0..windows {
     invariant allowed.size == window and every marks in allowed { marks.size == places }
+    invariant every done in 0..window {
+      every at in 0..places {
+        allowed[done][at] == @column_fits(digits(done, @rule.symbols, span + 1), left, at + left)
+      }
+    }
 
     history = @history(digits_of(window, @rule.symbols, span + 1), edit meter)
     meter.spend(history.size, times: places)
@@ -49,10 +70,20 @@ fn Query.sweep(self, edit meter: Meter) -> Sweep? fails OutOfBudget {
 fn Sweep.span(self) -> Size { @left + @right }
 
 fn Sweep.count(self, edit meter: Meter) -> big.Nat fails OutOfBudget {
-  var total = big.Nat.zero(), counts = List<big.Nat>()
+  claim if succeeds { result.value() == @query.fit_count() }
+
+  proof @query.fits_before_bounds(@span())
+  var total = big.Nat.zero(), counts = List<big.Nat>(), ends = List<Bool>()
   for node in 0..@trellis.nodes {
+    invariant total.value() == @query.fits_before(node, @span())
+    invariant counts.size == 0 or @trellis.are_counts(counts, 0, ends)
+    invariant counts.size == 0 or @query.edges is :ring or @are_tails(ends, [])
+
     head = @cells_of(node, edit meter)
-    if not @can_start_with(head, edit meter) { continue }
+    if not @can_start_with(head, edit meter) {
+      proof @walks_from_head(node, ends)
+      continue
+    }
 
     // Only a ring's tails depend on its head, so other edges are counted once.
     if counts.is_empty() or @query.edges is :ring {
@@ -60,6 +91,7 @@ fn Sweep.count(self, edit meter: Meter) -> big.Nat fails OutOfBudget {
       counts = @trellis.count_walks(ends, edit meter)
     }
 
+    proof @walks_from_head(node, ends)
     total = trellises.add_counts(total, counts[node], edit meter)
   }
 
@@ -68,22 +100,41 @@ fn Sweep.count(self, edit meter: Meter) -> big.Nat fails OutOfBudget {
 
 // The counts say which link the nth walk takes at every turn, so this never enters a dead end.
 fn Sweep.list(self, limit: Limit, edit meter: Meter) -> List<Row> fails OutOfBudget {
+  claim if succeeds {
+    @query.are_in_position(result) and result.size == min(@query.fit_count(), limit)
+  }
+
+  proof @query.fits_before_bounds(@span())
   var rows = List<Row>(), counts = trellises.WalkCounts { ends: [], cap: limit, layers: [] }
   for node in 0..@trellis.nodes {
+    // Each row is at its own position, which is why none is missed or repeated.
+    invariant @query.are_in_position(rows)
+    invariant rows.size == min(@query.fits_before(node, @span()), limit)
     invariant counts.cap == limit and (counts.layers.size == 0 or @trellis.is_complete(counts))
+    invariant counts.layers.size == 0 or @query.edges is :ring or @are_tails(counts.ends, [])
 
+    proof @query.fits_before_grows(node, @trellis.nodes, @span())
     if rows.size == limit { break }
 
     head = @cells_of(node, edit meter)
-    if not @can_start_with(head, edit meter) { continue }
+    if not @can_start_with(head, edit meter) {
+      proof @walks_from_head(node, counts.ends)
+      continue
+    }
 
     if counts.layers.is_empty() or @query.edges is :ring {
       ends = @tails_for(head, edit meter)
       counts = @trellis.capped_counts(ends, limit, edit meter)
     }
 
+    proof @walks_from_head(node, counts.ends)
     wanted = min(counts.layers[@trellis.places][node], limit - rows.size)
-    for rank in 0..wanted { rows.push(@nth_row(node, rank, counts, edit meter)) }
+    for rank in 0..wanted {
+      invariant @query.are_in_position(rows)
+        and rows.size == @query.fits_before(node, @span()) + rank
+
+      rows.push(@nth_row(node, rank, counts, edit meter))
+    }
   }
 
   rows
@@ -97,20 +148,34 @@ fn Sweep.nth_row(
   counts: trellises.WalkCounts,
   edit meter: Meter,
 ) -> Row fails OutOfBudget {
+  spec head = digits(start, @query.rule.symbols, @span())
+  spec position = @query.fits_before(start, @span()) + rank
+
+  proved require @starts(head), @are_tails(counts.ends, head)
   proved require @trellis.is_complete(counts), start < @trellis.nodes
   proved require rank < min(@trellis.walks(start, 0, counts.ends), counts.cap)
+  claim if succeeds { @query.fits(result) and @query.position(result) == position }
 
   var row = @cells_of(start, edit meter), node = start, to_skip = rank
+  proof numbering.value_of_digits(start, @query.rule.symbols, @span())
   meter.spend(@trellis.symbols, times: @trellis.places)
   for at in 0..@trellis.places {
-    invariant node < @trellis.nodes
-      and to_skip < min(@trellis.walks(node, at, counts.ends), counts.cap)
+    invariant row.size == @span() + at
+      and row[..@span()] == head
+      and are_digits(row, @query.rule.symbols)
+    invariant @passes(row) and @last_node(row) == node and node < @trellis.nodes
+    invariant @query.fits_before(value(row, @query.rule.symbols), row.size) + to_skip == position
+    invariant to_skip < min(@trellis.walks(node, at, counts.ends), counts.cap)
 
     symbol = @trellis.choose_link(node, at, counts, edit to_skip)
+    proof @link_adds_cell(row, symbol)
+    proof @walks_below_are_rows(row, symbol, counts.ends)
     row.push(symbol)
     node = (node * @trellis.symbols + symbol) % @trellis.nodes
   }
 
+  proof @fitting_is_walking(row)
+  proof numbering.digits_of_value(row[row.size - @span()..], @query.rule.symbols)
   row
 }
 
@@ -124,6 +189,7 @@ fn Sweep.cells_of(self, node: Size, edit meter: Meter) -> Row fails OutOfBudget 
 // Checks the columns at the left end, unless this is a ring, where they depend on the tail too.
 fn Sweep.can_start_with(self, head: [u8], edit meter: Meter) -> Bool fails OutOfBudget {
   proved require head.size == @span(), are_digits(head, @query.rule.symbols)
+  claim if succeeds { result == @starts(head) }
 
   @query.edges is :ring or @query.do_ends_fit(head, @left, 0, edit meter)
 }
@@ -131,11 +197,14 @@ fn Sweep.can_start_with(self, head: [u8], edit meter: Meter) -> Bool fails OutOf
 // Returns, for each node, whether the remaining columns fit if it's the tail.
 fn Sweep.tails_for(self, head: [u8], edit meter: Meter) -> List<Bool> fails OutOfBudget {
   proved require head.size == @span(), are_digits(head, @query.rule.symbols)
-  claim if succeeds { result.size == @trellis.nodes }
+  claim if succeeds { @are_tails(result, head) }
 
   var ends = List<Bool>()
   for node in 0..@trellis.nodes {
     invariant ends.size == node
+    invariant every done in 0..node {
+      ends[done] == @finishes(head, digits(done, @query.rule.symbols, @span()))
+    }
 
     tail = @cells_of(node, edit meter)
     ends.push(
