@@ -1,6 +1,6 @@
 // The laws that relate several calls. This file is only here for its proofs.
 import big
-import ./rowrules { Edges, Row, Rule }
+import ./rowrules { ChartRow, Edges, Row, Rule }
 
 pub fn count_and_list(
   rule: Rule,
@@ -51,4 +51,73 @@ pub fn rings_and_step(rule: Rule, ring: Row, shift: Int, budget: Size) -> (List<
   }
 
   (rule.shifting_rings(ring.size, shift, budget: budget), rule.step(ring, :ring))
+}
+
+pub fn count_and_list_for_chart(
+  rule: Rule,
+  chart: [ChartRow],
+  edges: Edges,
+  repeats: Bool,
+  budget: Size,
+) -> (big.Nat, List<Row>, Bool) {
+  // The count equals the length of the full list, which has no row twice.
+  claim if succeeds {
+    result.0.value() == result.1.size and result.1.all_distinct(row => row)
+  }
+
+  // I'm told that nothing fits exactly when that list is empty.
+  claim if succeeds { result.2 == (result.1.size > 0) }
+
+  (
+    rule.count_starting_rows(chart, edges, repeats, budget),
+    rule.starting_rows(chart, edges, repeats, budget: budget),
+    rule.can_fit(chart, edges, repeats, budget),
+  )
+}
+
+pub fn chart_and_steps(
+  rule: Rule,
+  start: Row,
+  chart: [ChartRow],
+  edges: Edges,
+  repeats: Bool,
+  budget: Size,
+) -> (List<Row>, Bool) {
+  // A row is in the full list exactly when it fits the chart as I step it forward myself.
+  claim if succeeds { result.0.has(start) == result.1 }
+
+  (
+    rule.starting_rows(chart, edges, repeats, budget: budget),
+    fits_when_stepped(rule, start, chart, edges, repeats),
+  )
+}
+
+fn fits_when_stepped(
+  rule: Rule,
+  start: Row,
+  chart: [ChartRow],
+  edges: Edges,
+  repeats: Bool,
+) -> Bool {
+  claim if succeeds and rule.accepts_chart(chart, edges, repeats) {
+    result == rule.fits(start, chart, edges, repeats)
+  }
+
+  if start.any(cell => cell >= rule.symbols) { return false }
+
+  var row = start
+  for down, given in chart {
+    invariant row == rule.after(start, edges, max(down - 1, 0))
+    invariant every above in 0..down {
+      rowrules.agrees(rule.after(start, edges, above), chart[above])
+    }
+
+    if down > 0 { row = rule.step(row, edges) }
+    if row.size != given.size { return false }
+    for at, cell in given {
+      if cell is some(symbol) and row[at] != symbol { return false }
+    }
+  }
+
+  not repeats or rule.step(row, edges) == start
 }

@@ -39,7 +39,7 @@ pub spec fn Rule.fits(self, row: [u8], chart: [ChartRow], edges: Edges, repeats:
     and every down in 0..chart.size { agrees(@after(row, edges, down), chart[down]) }
 }
 
-spec fn agrees(row: [u8], given: [u8?]) -> Bool {
+pub spec fn agrees(row: [u8], given: [u8?]) -> Bool {
   row.size == given.size and every at in 0..given.size {
     if given[at] is some(symbol) { row[at] == symbol }
   }

@@ -80,5 +80,25 @@ pub proof fn remainder_drops_first_digit(cells: [u8], base: Base) {
   claim value(cells, base) % base.power(cells.size - 1) == value(cells[1..], base)
 }
 
+pub proof fn numbers_are_in_dictionary_order(a: [u8], b: [u8], base: Base) {
+  require a.size == b.size,
+    are_digits(a, base),
+    are_digits(b, base),
+    value(a, base) < value(b, base)
+  decreases a.size
+  claim a.less(b)
+
+  last = a.size - 1
+  if value(a[..last], base) < value(b[..last], base) {
+    numbers_are_in_dictionary_order(a[..last], b[..last], base)
+    less_before(a, b, last)
+  } else {
+    prove value(a[..last], base) == value(b[..last], base)
+    digits_of_value(a[..last], base)
+    digits_of_value(b[..last], base)
+    less_past(a, b, last)
+  }
+}
+
 expect number_of([1, 0, 2], 3) == 11
 expect digits_of(11, 3, 4) == [0, 1, 0, 2]

@@ -12,7 +12,21 @@ pub fn Rule.count_starting_rows(
   repeats: Bool = false,
   budget: Size = default_budget,
 ) -> big.Nat fails BadChart | OutOfBudget {
+  claim never panics
+  claim terminates
+  claim (fails BadChart) == not @accepts_chart(chart, edges, repeats)
+  claim if succeeds { result.value() == @fit_count(chart, edges, repeats) }
+  claim if succeeds and result.value() == 0 {
+    every row: Row { not @fits(row, chart, edges, repeats) }
+  }
+
   query = Query.new(self, chart, edges, repeats)
+  prove every row: Row {
+    if query.fits(row) { query.fit_count() > 0 }
+  } by {
+    query.position_is_in_range(row)
+  }
+
   var meter = Meter.new(budget)
   if query.sweep(edit meter) is some(sweep) { return sweep.count(edit meter) }
 
@@ -29,11 +43,35 @@ pub fn Rule.starting_rows(
   limit: Limit = no_limit,
   budget: Size = default_budget,
 ) -> List<Row> fails BadChart | OutOfBudget {
+  claim never panics
+  claim terminates
+  claim (fails BadChart) == not @accepts_chart(chart, edges, repeats)
+  claim if succeeds {
+    every row in result { @fits(row, chart, edges, repeats) }
+  }
+
+  claim if succeeds { result.size == min(@fit_count(chart, edges, repeats), limit) }
+  claim if succeeds { is_listing(result, limit) }
+
+  // A row that fits is only left out of a list that's full of earlier ones.
+  claim if succeeds {
+    every row: Row {
+      if @fits(row, chart, edges, repeats) and not result.has(row) {
+        result.size == limit and every listed in result { listed.less(row) }
+      }
+    }
+  }
+
   query = Query.new(self, chart, edges, repeats)
   var meter = Meter.new(budget)
-  if query.sweep(edit meter) is some(sweep) { return sweep.list(limit, edit meter) }
+  rows = if query.sweep(edit meter) is some(sweep) {
+    sweep.list(limit, edit meter)
+  } else {
+    query.list_by_trying(limit, edit meter)
+  }
 
-  query.list_by_trying(limit, edit meter)
+  proof query.list_is_whole(rows, limit)
+  rows
 }
 
 // Returns whether there are any.
@@ -44,6 +82,15 @@ pub fn Rule.can_fit(
   repeats: Bool = false,
   budget: Size = default_budget,
 ) -> Bool fails BadChart | OutOfBudget {
+  claim never panics
+  claim terminates
+  claim (fails BadChart) == not @accepts_chart(chart, edges, repeats)
+  claim if succeeds {
+    result == any row: Row { @fits(row, chart, edges, repeats) }
+  }
+
+  claim if succeeds { result == (@fit_count(chart, edges, repeats) > 0) }
+
   rows = @starting_rows(chart, edges, repeats, limit: 1, budget: budget)
   not rows.is_empty()
 }
@@ -53,6 +100,8 @@ fn Query.list_by_trying(self, limit: Limit, edit meter: Meter) -> List<Row> fail
     @are_in_position(result) and result.size == min(@fit_count(), limit)
   }
 
+  claim if succeeds { result.size * @size() <= meter.paid_since(old meter) }
+
   // This is none if there are more rows than any budget could try.
   candidates = @rule.symbols.checked_pow(@size())
 
@@ -60,7 +109,8 @@ fn Query.list_by_trying(self, limit: Limit, edit meter: Meter) -> List<Row> fail
   while rows.size < limit and candidates != number {
     // The rows so far are just those that fit and have a lower number.
     invariant @are_in_position(rows) and rows.size == @fits_below(number) and rows.size <= limit
-    invariant number <= @rule.symbols.power(@size()) and number <= meter.paid_since(old meter)
+    invariant number <= @rule.symbols.power(@size()) and rows.size <= number
+    invariant number * @size() <= meter.paid_since(old meter)
     decreases meter.steps_left
 
     meter.spend(@size())

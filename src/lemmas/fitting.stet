@@ -23,3 +23,58 @@ proof fn Query.fits_below_grows(self, low: Int, high: Int) {
 
   if low < high { @fits_below_grows(low, high - 1) }
 }
+
+proof fn Query.position_is_in_range(self, row: [u8]) {
+  require @fits(row)
+  claim row.size == @size() and @fits_below(value(row, @rule.symbols) + 1) == @position(row) + 1
+  claim 0 <= @position(row) < @fit_count()
+
+  prove agrees(@rule.after(row, @edges, 0), @chart[0])
+
+  numbering.digits_of_value(row, @rule.symbols)
+  @fits_below_grows(value(row, @rule.symbols) + 1, @rule.symbols.power(@size()))
+}
+
+proof fn Query.positions_are_in_order(self, a: [u8], b: [u8]) {
+  require @fits(a), @fits(b), @position(a) <= @position(b)
+  claim if @position(a) == @position(b) { a == b } else { a.less(b) }
+
+  (number_a, number_b) = (value(a, @rule.symbols), value(b, @rule.symbols))
+  @position_is_in_range(a)
+  @position_is_in_range(b)
+  if number_a == number_b {
+    numbering.digits_of_value(a, @rule.symbols)
+    numbering.digits_of_value(b, @rule.symbols)
+  } else {
+    @fits_below_grows(min(number_a, number_b) + 1, max(number_a, number_b))
+    numbering.numbers_are_in_dictionary_order(a, b, @rule.symbols)
+  }
+}
+
+proof fn Query.list_is_whole(self, rows: [Row], limit: Int) {
+  require @are_in_position(rows), rows.size == min(@fit_count(), limit)
+  claim is_listing(rows, limit)
+  claim every row: Row {
+    if @fits(row) and not rows.has(row) {
+      rows.size == limit and every listed in rows { listed.less(row) }
+    }
+  }
+
+  prove every later in 0..rows.size {
+    every earlier in 0..later { rows[earlier].less(rows[later]) }
+  } by {
+    @positions_are_in_order(rows[earlier], rows[later])
+  }
+
+  prove every row: Row {
+    if @fits(row) and not rows.has(row) {
+      rows.size == limit and every listed in rows { listed.less(row) }
+    }
+  } by {
+    @position_is_in_range(row)
+    if rows.get(@position(row)) is some(listed) { @positions_are_in_order(listed, row) }
+    prove every at in 0..rows.size { rows[at].less(row) } by {
+      @positions_are_in_order(rows[at], row)
+    }
+  }
+}
