@@ -113,14 +113,20 @@ fn Query.do_ends_fit(self, cells: [u8], first: Size, last: Size, edit meter: Met
     fails OutOfBudget {
   proved require are_digits(cells, @rule.symbols), first + last <= cells.size <= @size()
   claim if succeeds { result == @ends_fit(cells, first, last) }
+  claim meter.paid_since(old meter) >= Query.does_column_fit.calls.size * (@steps() + 1)
+  claim fails == (Meter.spend failed _)
 
   history = @history(cells, edit meter)
   meter.spend(history.size, times: first + last)
   for at in 0..first {
+    invariant Query.does_column_fit.calls.size == at
+
     if not @does_column_fit(history, at, at) { return false }
   }
 
   for at in cells.size - last..cells.size {
+    invariant Query.does_column_fit.calls.size == first + at - (cells.size - last)
+
     if not @does_column_fit(history, at, at + @size() - cells.size) { return false }
   }
 
@@ -131,10 +137,13 @@ fn Query.do_ends_fit(self, cells: [u8], first: Size, last: Size, edit meter: Met
 fn Query.history(self, row: [u8], edit meter: Meter) -> List<Row> fails OutOfBudget {
   proved require are_digits(row, @rule.symbols)
   claim if succeeds { @is_history(result, row) }
+  claim meter.paid_since(old meter) >= Rule.next_row.calls.size * @rule.width * (row.size + 1)
+  claim fails == (Meter.spend failed _)
 
   meter.spend(row.size)
   var rows: List<Row> = [row]
   for down in 0..@steps() {
+    invariant meter.paid_since(old meter) >= Rule.next_row.calls.size * @rule.width * (row.size + 1)
     invariant rows.size == down + 1
     invariant every done in 0..rows.size { rows[done] == @rule.after(row, @edges, done) }
 

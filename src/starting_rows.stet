@@ -20,6 +20,9 @@ pub fn Rule.count_starting_rows(
     every row: Row { not @fits(row, chart, edges, repeats) }
   }
 
+  claim before Meter.new(given) { given == budget and Meter.new never called }
+  claim (fails OutOfBudget) == (Meter.spend failed _)
+
   query = Query.new(self, chart, edges, repeats)
   prove every row: Row {
     if query.fits(row) { query.fit_count() > 0 }
@@ -62,6 +65,10 @@ pub fn Rule.starting_rows(
     }
   }
 
+  claim before Meter.new(given) { given == budget and Meter.new never called }
+  claim (fails OutOfBudget) == (Meter.spend failed _)
+  claim if succeeds { result.size * chart[0].size <= budget }
+
   query = Query.new(self, chart, edges, repeats)
   var meter = Meter.new(budget)
   rows = if query.sweep(edit meter) is some(sweep) {
@@ -91,6 +98,9 @@ pub fn Rule.can_fit(
 
   claim if succeeds { result == (@fit_count(chart, edges, repeats) > 0) }
 
+  claim before Meter.new(given) { given == budget and Meter.new never called }
+  claim (fails OutOfBudget) == (Meter.spend failed _)
+
   rows = @starting_rows(chart, edges, repeats, limit: 1, budget: budget)
   not rows.is_empty()
 }
@@ -101,6 +111,7 @@ fn Query.list_by_trying(self, limit: Limit, edit meter: Meter) -> List<Row> fail
   }
 
   claim if succeeds { result.size * @size() <= meter.paid_since(old meter) }
+  claim fails == (Meter.spend failed _)
 
   // This is none if there are more rows than any budget could try.
   candidates = @rule.symbols.checked_pow(@size())

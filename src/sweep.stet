@@ -34,6 +34,8 @@ type Sweep {
 // Returns none if it's no more work to try every row, as when a window is wider than the chart.
 fn Query.sweep(self, edit meter: Meter) -> Sweep? fails OutOfBudget {
   claim if succeeds and result is some(made) { identical(made.query, self) }
+  claim meter.paid_since(old meter) >= 0
+  claim fails == (Meter.spend failed _)
 
   span = try Size.of(i128(@steps()) * (@rule.width - 1))
 
@@ -57,13 +59,38 @@ fn Query.sweep(self, edit meter: Meter) -> Sweep? fails OutOfBudget {
       }
     }
 
-    history = @history(digits_of(window, @rule.symbols, span + 1), edit meter)
-    meter.spend(history.size, times: places)
-    allowed.push(List.filled_by(places, at => @does_column_fit(history, left, at + left)))
+    cells = digits_of(window, @rule.symbols, span + 1)
+    allowed.push(@places_for(cells, left, places, edit meter))
   }
 
   trellis = Trellis.new(@rule.symbols, windows / @rule.symbols, places, allowed)
   Sweep { query: self, left, right: span - left, trellis }
+}
+
+// Returns, for each place, whether the column that a window decides fits the chart there.
+fn Query.places_for(self, window: [u8], left: Size, places: Size, edit meter: Meter) -> List<Bool>
+    fails OutOfBudget {
+  proved require are_digits(window, @rule.symbols), left + places <= @size()
+  claim if succeeds {
+    result.size == places
+      and every at in 0..places { result[at] == @column_fits(window, left, at + left) }
+  }
+
+  claim meter.paid_since(old meter) >= Query.does_column_fit.calls.size * (@steps() + 1)
+  claim fails == (Meter.spend failed _)
+
+  history = @history(window, edit meter)
+  meter.spend(history.size, times: places)
+
+  var marks = List<Bool>()
+  for at in 0..places {
+    invariant marks.size == at and Query.does_column_fit.calls.size == at
+    invariant every done in 0..at { marks[done] == @column_fits(window, left, done + left) }
+
+    marks.push(@does_column_fit(history, left, at + left))
+  }
+
+  marks
 }
 
 // How many cells a node has.
@@ -71,6 +98,7 @@ fn Sweep.span(self) -> Size { @left + @right }
 
 fn Sweep.count(self, edit meter: Meter) -> big.Nat fails OutOfBudget {
   claim if succeeds { result.value() == @query.fit_count() }
+  claim fails == (Meter.spend failed _)
 
   proof @query.fits_before_bounds(@span())
   var total = big.Nat.zero(), counts = List<big.Nat>(), ends = List<Bool>()
@@ -104,12 +132,16 @@ fn Sweep.list(self, limit: Limit, edit meter: Meter) -> List<Row> fails OutOfBud
     @query.are_in_position(result) and result.size == min(@query.fit_count(), limit)
   }
 
+  claim if succeeds { meter.paid_since(old meter) >= result.size * @query.size() }
+  claim fails == (Meter.spend failed _)
+
   proof @query.fits_before_bounds(@span())
   var rows = List<Row>(), counts = trellises.WalkCounts { ends: [], cap: limit, layers: [] }
   for node in 0..@trellis.nodes {
     // Each row is at its own position, which is why none is missed or repeated.
     invariant @query.are_in_position(rows)
     invariant rows.size == min(@query.fits_before(node, @span()), limit)
+    invariant meter.paid_since(old meter) >= rows.size * @query.size()
     invariant counts.cap == limit and (counts.layers.size == 0 or @trellis.is_complete(counts))
     invariant counts.layers.size == 0 or @query.edges is :ring or @are_tails(counts.ends, [])
 
@@ -130,6 +162,7 @@ fn Sweep.list(self, limit: Limit, edit meter: Meter) -> List<Row> fails OutOfBud
     proof @walks_from_head(node, counts.ends)
     wanted = min(counts.layers[@trellis.places][node], limit - rows.size)
     for rank in 0..wanted {
+      invariant meter.paid_since(old meter) >= rows.size * @query.size()
       invariant @query.are_in_position(rows)
         and rows.size == @query.fits_before(node, @span()) + rank
 
@@ -155,6 +188,9 @@ fn Sweep.nth_row(
   proved require @trellis.is_complete(counts), start < @trellis.nodes
   proved require rank < min(@trellis.walks(start, 0, counts.ends), counts.cap)
   claim if succeeds { @query.fits(result) and @query.position(result) == position }
+  claim meter.paid_since(old meter) >= Trellis.choose_link.calls.size * @trellis.symbols
+  claim if succeeds { meter.paid_since(old meter) >= @query.size() }
+  claim fails == (Meter.spend failed _)
 
   var row = @cells_of(start, edit meter), node = start, to_skip = rank
   proof numbering.value_of_digits(start, @query.rule.symbols, @span())
@@ -163,6 +199,7 @@ fn Sweep.nth_row(
     invariant row.size == @span() + at
       and row[..@span()] == head
       and are_digits(row, @query.rule.symbols)
+    invariant Trellis.choose_link.calls.size == at
     invariant @passes(row) and @last_node(row) == node and node < @trellis.nodes
     invariant @query.fits_before(value(row, @query.rule.symbols), row.size) + to_skip == position
     invariant to_skip < min(@trellis.walks(node, at, counts.ends), counts.cap)
@@ -198,6 +235,7 @@ fn Sweep.can_start_with(self, head: [u8], edit meter: Meter) -> Bool fails OutOf
 fn Sweep.tails_for(self, head: [u8], edit meter: Meter) -> List<Bool> fails OutOfBudget {
   proved require head.size == @span(), are_digits(head, @query.rule.symbols)
   claim if succeeds { @are_tails(result, head) }
+  claim fails == (Meter.spend failed _)
 
   var ends = List<Bool>()
   for node in 0..@trellis.nodes {

@@ -46,20 +46,29 @@ pub fn Trellis.count_walks(self, ends: [Bool], edit meter: Meter) -> List<big.Na
     fails OutOfBudget {
   proved require ends.size == @nodes
   claim if succeeds { @are_counts(result, 0, ends) }
+  claim meter.paid_since(old meter) >= Trellis.follow.calls.size
+  claim fails == (Meter.spend failed _)
 
   meter.spend(@allowed.size, times: @places)
 
   var counts = List.filled_by(@nodes, node => big.Nat.from_u64(if ends[node] { 1 } else { 0 }))
   for at in reverse 0..@places {
     invariant @are_counts(counts, at, ends)
+    invariant meter.paid_since(old meter) >= @allowed.size * @places
+    invariant Trellis.follow.calls.size == (@places - at) * @allowed.size
 
     var earlier = List<big.Nat>()
     for node in 0..@nodes {
+      invariant meter.paid_since(old meter) >= @allowed.size * @places
+      invariant Trellis.follow.calls.size == (@places - at - 1) * @allowed.size + node * @symbols
       invariant earlier.size == node
       invariant every done in 0..node { earlier[done].value() == @walks(done, at, ends) }
 
       var count = big.Nat.zero()
       for symbol in 0..@symbols {
+        invariant meter.paid_since(old meter) >= @allowed.size * @places
+        invariant Trellis.follow.calls.size
+          == (@places - at - 1) * @allowed.size + node * @symbols + symbol
         invariant count.value() == @walks_below(node, symbol, at, ends)
 
         if @follow(node, symbol, at) is some(to) {
@@ -79,6 +88,7 @@ pub fn Trellis.count_walks(self, ends: [Bool], edit meter: Meter) -> List<big.Na
 // A count can be as long as the row, so adding costs a step for each 64 bits.
 pub fn add_counts(a: big.Nat, b: big.Nat, edit meter: Meter) -> big.Nat fails OutOfBudget {
   claim if succeeds { result.value() == a.value() + b.value() }
+  claim meter.paid_since(old meter) == big.Nat.add.calls.size * max(a.limbs.size, b.limbs.size)
 
   meter.spend(max(a.limbs.size, b.limbs.size))
   a.add(b)
@@ -99,22 +109,28 @@ pub fn Trellis.capped_counts(
     result.ends == ends and result.cap == cap and @is_complete(result)
   }
 
+  claim meter.paid_since(old meter) >= Trellis.follow.calls.size
+
   meter.spend(@allowed.size, times: @places)
 
   var layers = List<List<Size>>()
   layers.push(List.filled_by(@nodes, node => if ends[node] { 1 } else { 0 }))
   for at in reverse 0..@places {
+    invariant Trellis.follow.calls.size == (@places - at) * @allowed.size
     invariant layers.size == @places - at + 1
     invariant every n in 0..layers.size { @is_layer(layers[n], @places - n, ends, cap) }
 
     later = layers[layers.size - 1]
     var layer = List<Size>.filled(@nodes, 0)
     for node in 0..@nodes {
+      invariant Trellis.follow.calls.size == (@places - at - 1) * @allowed.size + node * @symbols
       invariant layer.size == @nodes
       invariant every done in 0..node { layer[done] == min(@walks(done, at, ends), cap) }
 
       var count: Size = 0
       for symbol in 0..@symbols {
+        invariant Trellis.follow.calls.size
+          == (@places - at - 1) * @allowed.size + node * @symbols + symbol
         invariant count == min(@walks_below(node, symbol, at, ends), cap)
 
         if @follow(node, symbol, at) is some(to) { count = min(count + later[to], cap) }
