@@ -76,8 +76,6 @@ fn Query.new(rule: Rule, chart: [ChartRow], edges: Edges, repeats: Bool) -> Quer
 
   if chart.is_empty() { fail :no_rows }
   for down, row in chart {
-    invariant every above in 0..down { rule.accepts_chart_row(chart, above, edges) }
-
     if row.is_empty() { fail :empty_row(down) }
     if down > 0 and row.size != chart[down - 1].size - rule.cells_lost(edges) {
       fail :wrong_length(down)

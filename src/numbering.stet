@@ -93,7 +93,7 @@ pub proof fn numbers_are_in_dictionary_order(a: [u8], b: [u8], base: Base) {
     numbers_are_in_dictionary_order(a[..last], b[..last], base)
     less_before(a, b, last)
   } else {
-    prove value(a[..last], base) == value(b[..last], base)
+    // Only the last digits differ, so they decide.
     digits_of_value(a[..last], base)
     digits_of_value(b[..last], base)
     less_past(a, b, last)

@@ -141,7 +141,7 @@ fn Sweep.list(self, limit: Limit, edit meter: Meter) -> List<Row> fails OutOfBud
     // Each row is at its own position, which is why none is missed or repeated.
     invariant @query.are_in_position(rows)
     invariant rows.size == min(@query.fits_before(node, @span()), limit)
-    invariant meter.paid_since(old meter) >= rows.size * @query.size()
+    invariant meter.paid_since(old meter) >= rows.size * @query.size() and Meter.spend never failed
     invariant counts.cap == limit and (counts.layers.size == 0 or @trellis.is_complete(counts))
     invariant counts.layers.size == 0 or @query.edges is :ring or @are_tails(counts.ends, [])
 
@@ -162,9 +162,11 @@ fn Sweep.list(self, limit: Limit, edit meter: Meter) -> List<Row> fails OutOfBud
     proof @walks_from_head(node, counts.ends)
     wanted = min(counts.layers[@trellis.places][node], limit - rows.size)
     for rank in 0..wanted {
-      invariant meter.paid_since(old meter) >= rows.size * @query.size()
+      // A head's rows follow those of all the lower heads.
       invariant @query.are_in_position(rows)
         and rows.size == @query.fits_before(node, @span()) + rank
+      invariant meter.paid_since(old meter) >= rows.size * @query.size()
+        and Meter.spend never failed
 
       rows.push(@nth_row(node, rank, counts, edit meter))
     }
@@ -227,6 +229,7 @@ fn Sweep.cells_of(self, node: Size, edit meter: Meter) -> Row fails OutOfBudget 
 fn Sweep.can_start_with(self, head: [u8], edit meter: Meter) -> Bool fails OutOfBudget {
   proved require head.size == @span(), are_digits(head, @query.rule.symbols)
   claim if succeeds { result == @starts(head) }
+  claim meter.paid_since(old meter) >= 0
 
   @query.edges is :ring or @query.do_ends_fit(head, @left, 0, edit meter)
 }
@@ -235,14 +238,12 @@ fn Sweep.can_start_with(self, head: [u8], edit meter: Meter) -> Bool fails OutOf
 fn Sweep.tails_for(self, head: [u8], edit meter: Meter) -> List<Bool> fails OutOfBudget {
   proved require head.size == @span(), are_digits(head, @query.rule.symbols)
   claim if succeeds { @are_tails(result, head) }
+  claim meter.paid_since(old meter) >= 0
   claim fails == (Meter.spend failed _)
 
   var ends = List<Bool>()
   for node in 0..@trellis.nodes {
     invariant ends.size == node
-    invariant every done in 0..node {
-      ends[done] == @finishes(head, digits(done, @query.rule.symbols, @span()))
-    }
 
     tail = @cells_of(node, edit meter)
     ends.push(

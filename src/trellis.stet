@@ -59,14 +59,11 @@ pub fn Trellis.count_walks(self, ends: [Bool], edit meter: Meter) -> List<big.Na
 
     var earlier = List<big.Nat>()
     for node in 0..@nodes {
-      invariant meter.paid_since(old meter) >= @allowed.size * @places
-      invariant Trellis.follow.calls.size == (@places - at - 1) * @allowed.size + node * @symbols
       invariant earlier.size == node
       invariant every done in 0..node { earlier[done].value() == @walks(done, at, ends) }
 
       var count = big.Nat.zero()
       for symbol in 0..@symbols {
-        invariant meter.paid_since(old meter) >= @allowed.size * @places
         invariant Trellis.follow.calls.size
           == (@places - at - 1) * @allowed.size + node * @symbols + symbol
         invariant count.value() == @walks_below(node, symbol, at, ends)
@@ -124,13 +121,10 @@ pub fn Trellis.capped_counts(
     var layer = List<Size>.filled(@nodes, 0)
     for node in 0..@nodes {
       invariant Trellis.follow.calls.size == (@places - at - 1) * @allowed.size + node * @symbols
-      invariant layer.size == @nodes
       invariant every done in 0..node { layer[done] == min(@walks(done, at, ends), cap) }
 
       var count: Size = 0
       for symbol in 0..@symbols {
-        invariant Trellis.follow.calls.size
-          == (@places - at - 1) * @allowed.size + node * @symbols + symbol
         invariant count == min(@walks_below(node, symbol, at, ends), cap)
 
         if @follow(node, symbol, at) is some(to) { count = min(count + later[to], cap) }

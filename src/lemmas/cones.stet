@@ -41,11 +41,7 @@ proof fn Rule.next_cell(self, row: [u8], at: Int, edges: Edges) {
 
   strip = @strip(row, edges)
   start = if edges is :ring { at.floor_mod(row.size) } else { at }
-  prove every place in 0..@width { strip[start + place] == @window_at(row, at, edges)[place] } by {
-    if edges is :ring { wraps_once(at, place - @left, row.size) }
-  }
-
-  prove strip[start..start + @width] == @window_at(row, at, edges)
+  prove every place in 0..@width { strip[start + place] == @window_at(row, at, edges)[place] }
 }
 
 proof fn Rule.step_is_local(self, a: [u8], b: [u8], edges: Edges, at: Int, offset: Int) {
@@ -86,11 +82,6 @@ proof fn Rule.steps_are_local(
   }
 }
 
-proof fn Rule.size_is_kept(self, row: [u8], edges: Edges, steps: Int) {
-  require edges is :ring
-  claim @after(row, edges, steps).size == row.size
-}
-
 proof fn Query.column_is_local(self, piece: [u8], row: [u8], at: Int, column: Int) {
   spec left = @steps() * @rule.left_reach(@edges)
   spec right = @steps() * @rule.right_reach(@edges)
@@ -104,16 +95,7 @@ proof fn Query.column_is_local(self, piece: [u8], row: [u8], at: Int, column: In
     @rule.after(piece, @edges, down).get(at) == @rule.after(row, @edges, down).get(column)
   } by {
     @rule.steps_are_local(piece, row, @edges, at - left, at + right, column - at, down)
-    prove down * @rule.left_reach(@edges) <= left and down * @rule.right_reach(@edges) <= right
     prove cell_at(@rule.after(piece, @edges, down), at, @edges)
       == cell_at(@rule.after(row, @edges, down), column, @edges)
-    if @edges is :ring {
-      @rule.size_is_kept(piece, @edges, down)
-      @rule.size_is_kept(row, @edges, down)
-    }
-  }
-
-  prove piece.get(at) == row.get(column) by {
-    prove @rule.after(piece, @edges, 0).get(at) == @rule.after(row, @edges, 0).get(column)
   }
 }

@@ -29,10 +29,7 @@ proof fn Query.position_is_in_range(self, row: [u8]) {
   claim row.size == @size() and @fits_below(value(row, @rule.symbols) + 1) == @position(row) + 1
   claim 0 <= @position(row) < @fit_count()
 
-  prove agrees(@rule.after(row, @edges, 0), @chart[0])
-
   numbering.digits_of_value(row, @rule.symbols)
-  @fits_below_grows(value(row, @rule.symbols) + 1, @rule.symbols.power(@size()))
 }
 
 proof fn Query.positions_are_in_order(self, a: [u8], b: [u8]) {
@@ -40,6 +37,8 @@ proof fn Query.positions_are_in_order(self, a: [u8], b: [u8]) {
   claim if @position(a) == @position(b) { a == b } else { a.less(b) }
 
   (number_a, number_b) = (value(a, @rule.symbols), value(b, @rule.symbols))
+
+  // Each of them adds one to the count, so the lower number has the lower position.
   @position_is_in_range(a)
   @position_is_in_range(b)
   if number_a == number_b {
@@ -60,6 +59,7 @@ proof fn Query.list_is_whole(self, rows: [Row], limit: Int) {
     }
   }
 
+  // Positions are in dictionary order, and a row that's missing has one past the list's end.
   prove every later in 0..rows.size {
     every earlier in 0..later { rows[earlier].less(rows[later]) }
   } by {

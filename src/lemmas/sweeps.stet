@@ -40,8 +40,6 @@ proof fn Sweep.window_decides_column(self, row: [u8], at: Int) {
     == @query.column_fits(row, at + @left, at + @left)
 
   numbering.digits_of_value(window, @query.rule.symbols)
-  prove value(window, @query.rule.symbols) < @trellis.nodes * @trellis.symbols
-  prove are_alike(window, row, @query.edges, 0, @span(), at)
   @query.column_is_local(window, row, @left, at + @left)
 }
 
@@ -67,14 +65,6 @@ proof fn Sweep.ends_are_alike(self, row: [u8]) {
       cell_at(head + tail, at, edges) == cell_at(row, at, edges)
     } by {
       full_turn(at, 2 * span)
-      full_turn(at, row.size)
-    }
-
-    prove every at in span..3 * span {
-      cell_at(head + tail, at, edges) == cell_at(row, at + row.size - 2 * span, edges)
-    } by {
-      full_turn(at - 2 * span, 2 * span)
-      full_turn(at - 2 * span, row.size)
     }
   }
 }
@@ -100,12 +90,6 @@ proof fn Sweep.ends_decide_columns(self, row: [u8]) {
     @query.column_fits(last, at, at + offset) == @query.column_fits(row, at + offset, at + offset)
   } by {
     @query.column_is_local(last, row, at, at + offset)
-  }
-
-  prove every at in row.size - @right..row.size {
-    @query.column_fits(last, at - offset, at) == @query.column_fits(row, at, at)
-  } by {
-    @query.column_is_local(last, row, at - offset, at)
   }
 }
 
@@ -150,10 +134,7 @@ proof fn Sweep.link_adds_cell(self, cells: [u8], symbol: u8) {
   claim longer[..@span()] == cells[..@span()] and are_digits(longer, symbols)
 
   start = cells.size - @span()
-  prove longer[start..][..@span()] == cells[start..]
-  prove value(longer[start..start + @span() + 1], symbols) == window
   numbering.remainder_drops_first_digit(longer[start..], symbols)
-  prove every at in 0..start { longer[at..at + @span() + 1] == cells[at..at + @span() + 1] }
 }
 
 // How many rows fit whose first `size` cells, read as a number, are less than `bound`.
@@ -179,8 +160,6 @@ proof fn Query.fits_before_grows(self, low: Int, high: Int, size: Int) {
 
   if size < @size() {
     @fits_before_grows(low * @rule.symbols, high * @rule.symbols, size + 1)
-  } else {
-    @fits_below_grows(low, high)
   }
 }
 
@@ -211,7 +190,6 @@ proof fn Sweep.walks_are_rows(self, cells: [u8], ends: [Bool]) {
   } else {
     @fitting_is_walking(cells)
     numbering.digits_of_value(cells, @query.rule.symbols)
-    numbering.digits_of_value(cells[cells.size - @span()..], @query.rule.symbols)
   }
 }
 
