@@ -32,3 +32,6 @@ None.
 - A chart is refused, whatever the budget, if it has no rows, an empty row, a row of the wrong length, or a symbol or a border that the rule lacks. The refusal names the row and the cell, counting from 0.
 - Under any elementary rule, the default budget covers the count, a list of ten and whether any fits, for a cuff (96 cells by five rows, or by four if it repeats, with any edges) and for a puzzle (12 cells by up to 30 rows, with a ring or a border, repeating or not).
 - A chart's text has a line for each row. A final line break is optional, and Windows line breaks are read too. The free mark has to be one character that isn't in the alphabet.
+- `format_chart` writes no line break after the last row.
+- `parse_chart` and `format_chart` refuse a chart with no rows or an empty row, so a blank line is refused. They don't check the rows' lengths, which depend on the rule and the edges.
+- A line feed or a carriage return can't be the free mark, and `format_chart` refuses a cell whose character is one, since it could be read back as the end of a row.

@@ -1,6 +1,6 @@
 # rowrules
 
-A Stet package that finds out what a small one-dimensional cellular rule can produce, before you use it for a textile or a puzzle. It counts and lists the rows that lead to a target, and finds the rings that stay still or merely shift, and the shortest patterns that can never arise.
+A Stet package that finds out what a small one-dimensional cellular rule can produce, before you use it for a textile or a puzzle. It counts and lists the rows that lead to a target, and finds the rings that stay still or merely shift, and the shortest patterns that can never arise. It also finds the starting rows that fit a chart of several rows.
 
 Add it to your project with `stet add PATH/TO/THIS/FOLDER local/rowrules`, and then:
 
@@ -62,20 +62,70 @@ A rule or a row that makes no sense fails with `BadRule` or `BadRow`. A limit be
 | `still_rings(size)` | The rings that a step leaves unchanged |
 | `shifting_rings(size, shift)` | The rings that a step moves that far to the right, or to the left if it's negative |
 | `steady_rings(size)` | The rings that stay still or shift by any amount, each with its smallest shift and its period |
+| `count_starting_rows(chart, edges)` | How many starting rows fit a chart, as an exact `big.Nat` |
+| `starting_rows(chart, edges)` | Those rows |
+| `can_fit(chart, edges)` | Whether there are any |
 
 Lists of rows are in dictionary order. Each rotation of a ring counts as another row, except in `steady_rings`, which gives only the first.
+
+## Charts
+
+A chart is one or more rows, from the top down, and each cell is a symbol or is free. A starting row *fits* if it agrees with every symbol given in the top row, its step agrees with the second row, and so on.
+
+```stet
+import local/rowrules { Rule, format_row, parse_chart }
+
+fn main() {
+  rule = Rule.elementary(110)
+  chart = parse_chart("""
+    ???.??
+    .###??
+    """, ".#")
+
+  Console.print("{rule.count_starting_rows(chart, :ring)}")  // 2
+  for row in rule.starting_rows(chart, :ring) {
+    Console.print(format_row(row, ".#"))  // ..#.#., ..#.##
+  }
+
+  Console.print("{rule.can_fit(chart, :ring, repeats: true)}")  // false
+}
+```
+
+- **Edges** apply at every step. With a ring or a border, all rows are equally long. With open edges, each is `width - 1` cells shorter than the one above.
+- **With `repeats: true`,** the row after the chart's last has to be the starting row again, unshifted. It may also come back sooner. A chart with open edges can't repeat.
+- **As text,** a chart has a line for each row. `parse_chart` and `format_chart` take an alphabet, and a mark for free cells, which is `?` unless you pass another, as in `free: "*"`. In code, a `Chart` is a list of rows with `none` for a free cell, as in `[[1, none, 0]]`.
+- **A chart that makes no sense** fails with `BadChart`, whatever the budget. That names the row and the cell at fault, if there is one, counting from 0.
+
+Under any elementary rule, the default budget covers the count, a list of ten and `can_fit` for:
+
+- a cuff of 96 cells by five rows, or by four if it repeats, with any edges, which takes up to 0.2 s
+- a puzzle of 12 cells by up to 30 rows, with a ring or a border, repeating or not, which takes 0.01 s
+
+Height costs far more than width. These are about the widest charts that the default budget can count, under a rule of width 3, when every cell is free. A chart that repeats counts as one row taller.
+
+| Rows | 2 symbols, ring | 2 symbols, other edges | 3 symbols, ring | 3 symbols, other edges |
+|-|-|-|-|-|
+| 2 | 19,000 | 39,000 | 5,000 | 16,000 |
+| 3 | 4,800 | 19,000 | 570 | 5,000 |
+| 4 | 1,100 | 9,000 | 11 | 1,600 |
+| 5 | 200 | 4,500 | 11 | 400 |
+| 6 | 17 | 2,000 | 11 | 36 |
+| 8 | 17 | 200 | 11 | 11, with a border |
+| 30 | 15 | 15, with a border | 10 | 10, with a border |
+
+A wide chart is swept from left to right (src/sweep.stet), and a narrow one has each starting row tried. Either way, giving more cells does little to bring a taller chart within reach, even if they're the whole top row.
 
 ## Budgets and limits
 
 All of those but `step` and `count_predecessors` are searches, and take a `budget` of steps. A step is roughly one link followed or one cell written. A search that needs more fails with `OutOfBudget`, and gives no answer at all. The default is 100 million, which usually lasts under a second and takes under 200 MB, though a row of 49 million cells took 2 s and 1.9 GB. `Rule.from_function` has a budget too, for filling in its table.
 
-If you only want a few rows, pass a limit, as in `rule.predecessors(target, :ring, limit: 2)`. Every call that returns a list takes one, except `steady_rings`. You get the same rows each time, though not always the first in dictionary order.
+If you only want a few rows, pass a limit, as in `rule.predecessors(target, :ring, limit: 2)`. Every call that returns a list takes one, except `steady_rings`. You get the same rows each time, though only `starting_rows` promises that they're the first in dictionary order.
 
-The package links windows that overlap (src/overlap.stet), so counting makes one pass over the table for each cell of the target, and doesn't try every row. A ring repeats that `symbols ^ (width - 1)` times, however short it is, in a count or a search. So with 16 symbols and a width of 3, the default budget only covers rings of up to 95 cells.
+The package links windows that overlap (src/overlap.stet), so counting predecessors makes one pass over the table for each cell of the target, and doesn't try every row. A ring repeats that `symbols ^ (width - 1)` times, however short it is, in a count or a search. So with 16 symbols and a width of 3, the default budget only covers rings of up to 95 cells.
 
-Counting has no budget, and can be slow. It took 17 s for a ring of 40 cells with 8 symbols and a width of 5. A huge count also takes longer to add, so that twice the cells take four times as long: 400,000 blanks under rule 0 took 14 s.
+Counting predecessors has no budget, and can be slow. It took 17 s for a ring of 40 cells with 8 symbols and a width of 5. A huge count also takes longer to add, so that twice the cells take four times as long: 400,000 blanks under rule 0 took 14 s.
 
-Two jobs can still take exponential time: finding unreachable patterns, and finding rings that shift further than the window reaches. The default budget covers an elementary rule's steady rings up to about 34 cells. These times are from bench/main.stet:
+Apart from charts, two jobs can still take exponential time: finding unreachable patterns, and finding rings that shift further than the window reaches. The default budget covers an elementary rule's steady rings up to about 34 cells. These times are from bench/main.stet:
 
 | Job | Time |
 |-|-|
@@ -93,6 +143,8 @@ These hold for every rule and every kind of edges, whenever the call returns an 
 - `can_reach` is false exactly when the target has no predecessor.
 - `shortest_unreachable` lists all the shortest patterns that have no predecessor, and no others. Its list is empty only if every pattern can arise.
 - `still_rings` and `shifting_rings` list all the rings of that size that stay still or shift that far, and no others. For a shift that's further than the window reaches, "no others" is because each candidate is checked on every call.
+- Every listed starting row fits the chart when you `step` it. The full list has them all, and the count equals its length. A list that has reached your limit has the first of them.
+- `can_fit` is false, and the count is 0, exactly when no row fits.
 - Those lists are in dictionary order, with no row twice and no more than your limit.
 - `steady_rings` lists every ring of that size that stays still or shifts by any amount, and no others, with the same check. Each is there once, as its first rotation, with its smallest shift and its period. They're in order of shift, and then in dictionary order.
 
@@ -100,6 +152,8 @@ These are about every call:
 
 - A search has just the budget that you gave it, and fails with `OutOfBudget` exactly when that runs out.
 - A search pays for what it writes, so its answer never has more cells than its budget. It also pays a set price for each pass over the table, each comparison with a border, each predecessor that it builds, each ring that it guesses and each set of patterns that it extends.
+- A chart search pays a set price for each row that it steps, each column that it compares, each link that it follows and each 64 bits that it adds.
+- A chart search refuses exactly the charts that make no sense, whatever its budget.
 - Every search ends.
 - `Rule.new` accepts exactly the rules that make sense, and places the window as described. `Rule.elementary` makes the table that the number stands for.
 - No call panics on arguments that fit their types, though one can run out of memory. That isn't proved of `Rule.from_function`, which runs your code.
@@ -108,10 +162,10 @@ proved.stet restates the main ones in terms of the calls themselves, such as `st
 
 ## What's only tested
 
-- A search finishes if it has a fair budget. The proofs would let one charge too much.
+- A search finishes if it has a fair budget. The proofs would let one charge too much. test/reach.stet tries the most costly cuffs and puzzles.
 - A small budget keeps a search short, however large the rule. test/budget.stet times that.
 - `Rule.from_function` makes the right table. Its budget and its window's place are only proved for the functions that the benchmark gives it.
-- Rows convert to and from text, and a refusal names the right reason and cell.
+- Rows and charts convert to and from text, and a refusal names the right reason, row and cell.
 - The proofs' own meaning of a step and of a shift is the one on this page. For that, the tests compare the package with a separate model that tries every row, for all 256 elementary rules and for random rules of up to three symbols and four cells.
 
-The proofs about budgets cover the kinds of work that are listed above, and don't limit a search's total time or memory. Checking the target and sorting the answer aren't charged for.
+The proofs about budgets cover the kinds of work that are listed above, and don't limit a search's total time or memory. Checking the target or the chart and sorting the answer aren't charged for.

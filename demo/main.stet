@@ -1,5 +1,5 @@
 // Asks what a knitter would want to know about a rule before using it for a cuff.
-import rowrules { Row, Rule, format_row, parse_row }
+import rowrules { Row, Rule, format_row, parse_chart, parse_row }
 
 const yarns = "░█"
 
@@ -19,6 +19,11 @@ fn main() {
     Console.print("\nshift {ring.shift}, period {ring.period}")
     print_swatch(rule, ring.cells, height: if ring.shift == 0 { 1 } else { 7 })
   }
+
+  chart = parse_chart("????????????????\n".repeat(4) + "░██░????░██░????", yarns)
+  starts = rule.count_starting_rows(chart, :ring)
+  Console.print("\n{starts} cast-on rows show ░██░ twice, four rows later, such as:")
+  for row in rule.starting_rows(chart, :ring, limit: 1) { print_swatch(rule, row, height: 5) }
 
   // A search that runs out of budget fails, so it can't be mistaken for one that found nothing.
   Console.print("\nWith too small a budget:")
