@@ -1,7 +1,7 @@
 # Notes
 
 ## Open questions
-None.
+- **Which rotation should show a design whose first rotation doesn't fit the chart?** The ticket "List each ring design once" asks for the rotation that comes first in dictionary order, but a chart's clues can rule that one out. The ring `1?0` is fitted by 100 and 110, whose first rotations, 001 and 011, don't fit it. Listing those would break rule 8, and dropping them would break rule 12. So a design is shown by its first rotation *that fits*, here 100 and 110. That's the ticket's rotation whenever that one fits, as it always does if each of the chart's rows is all free or all one symbol. Is that what you want?
 
 ## Rules that must always hold
 1. Every row that I'm given as a predecessor steps to my target exactly.
@@ -12,8 +12,10 @@ None.
 6. A search that runs out of budget says so, and gives me no answer, not even part of one.
 7. A search's work is paid for from my budget, so that the budget limits it. Only checking my target or my chart, and sorting the answer, are free.
 8. Every row that I'm given fits my chart when I step it forward myself.
-9. A chart's count equals the length of its full list, which leaves out no row that fits and has none twice. I'm told that nothing fits only when nothing does.
+9. A chart's count equals the length of its full list (without `distinct_designs`), which leaves out no row that fits and has none twice. I'm told that nothing fits only when nothing does.
 10. Counting a chart's starting rows is a search, as listing them and asking whether any fits are, so rules 6 and 7 hold for all three.
+11. With `distinct_designs`, no two rows in my list are rotations of each other.
+12. With `distinct_designs`, every row of the full list is a rotation of one in my list, unless my list reaches my limit.
 
 ## Other rules
 - The caller chooses what lies past the ends of a row: unknown cells, the row's other end, or a border of one symbol. A *pattern* always has unknown cells around it, so an unreachable one can't appear anywhere in any row.
@@ -30,7 +32,10 @@ None.
 - A starting row fits a chart if it agrees with every symbol given in the top row, its step with the second row, and so on. The edges apply at every step, so with open edges each row is `width - 1` cells shorter than the one above.
 - If a chart repeats, the row after its last has to be the starting row again, unshifted. It may also come back sooner. A chart with open edges can't repeat.
 - A chart is refused, whatever the budget, if it has no rows, an empty row, a row of the wrong length, or a symbol or a border that the rule lacks. The refusal names the row and the cell, counting from 0.
-- Under any elementary rule, the default budget covers the count, a list of ten and whether any fits, for a cuff (96 cells by five rows, or by four if it repeats, with any edges) and for a puzzle (12 cells by up to 30 rows, with a ring or a border, repeating or not).
+- Under any elementary rule, the default budget covers the count, a list of ten and whether any fits, for a cuff (96 cells by five rows, or by four if it repeats, with any edges) and for a puzzle (12 cells by up to 30 rows, with a ring or a border, repeating or not). On a ring, it covers ten designs for those too.
+- Two rings are the same design if one is a rotation of the other. A mirror image is another design, unless it's also a rotation.
+- `starting_rows` lists each design once if it's given `distinct_designs`, which is off by default. It shows the first of the design's rotations, in dictionary order, that fits the chart. The list is in dictionary order of the rows shown, and a limit counts designs from its start.
+- `distinct_designs` works whether or not the chart repeats. With a border or open edges it's refused, whatever the budget. If the chart is also at fault, the refusal names that.
 - A chart's text has a line for each row. A final line break is optional, and Windows line breaks are read too. The free mark has to be one character that isn't in the alphabet.
 - `format_chart` writes no line break after the last row.
 - `parse_chart` and `format_chart` refuse a chart with no rows or an empty row, so a blank line is refused. They don't check the rows' lengths, which depend on the rule and the edges.
