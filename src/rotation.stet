@@ -1,0 +1,48 @@
+// Gives all the rotations of a ring one name, which is the first of them in dictionary order.
+
+part of rowrules
+
+// Returns a ring's first rotation, after at most three comparisons for each cell.
+fn first_rotation(ring: [u8]) -> Row {
+  require ring.size > 0
+
+  // The rotations that start at `best` and at `rival` agree in their first `matched` cells. Where
+  // they differ, the greater one loses, and so does each one that starts within its matched cells.
+  var best = 0, rival = 1, matched = 0
+  while rival < ring.size and matched < ring.size {
+    ours = ring[(best + matched) % ring.size]
+    theirs = ring[(rival + matched) % ring.size]
+    if ours == theirs {
+      matched += 1
+    } else if ours < theirs {
+      rival += matched + 1
+      matched = 0
+    } else {
+      best = max(best + matched + 1, rival)
+      rival = best + 1
+      matched = 0
+    }
+  }
+
+  ring[best..] + ring[..best]
+}
+
+expect first_rotation([1, 0, 1, 0, 0]) == [0, 0, 1, 0, 1]
+
+test "every short ring's first rotation is the least of them all" {
+  (symbols, longest) = each((2, 11), (3, 7))
+  for size in 1..=longest {
+    for number in 0..symbols.pow(size) {
+      ring = digits_of(number, symbols, size)
+      rotations = List.filled_by(size, cut => ring[cut..] + ring[..cut])
+      expect first_rotation(ring) == rotations.sorted()[0]
+    }
+  }
+}
+
+test "a long ring whose rotations are nearly alike is quickly turned" {
+  (common, rare) = each((u8(0), u8(1)), (1, 0))
+  half = List.filled(500_000, common)
+  first = if common < rare { half + half + [rare] } else { [rare] + half + half }
+  expect first_rotation(half + [rare] + half) == first
+}
