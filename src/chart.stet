@@ -16,6 +16,7 @@ pub type BadChart =
   | repeats_with_open_edges
   | unusable_free_mark
   | free_mark_in_alphabet
+  | designs_without_ring
 
 BadChart is Shown {
   fn text(self) -> Text {
@@ -28,6 +29,7 @@ BadChart is Shown {
       :repeats_with_open_edges => "a chart with open edges can't repeat"
       :unusable_free_mark => "the free mark isn't one character that can stand in a row"
       :free_mark_in_alphabet => "the free mark is also in the alphabet"
+      :designs_without_ring => "only a ring can be listed with distinct designs"
     }
   }
 }

@@ -33,11 +33,16 @@ pub fn Rule.count_starting_rows(
   var meter = Meter.new(budget)
   if query.sweep(edit meter) is some(sweep) { return sweep.count(edit meter) }
 
-  rows = query.list_by_trying(no_limit, edit meter)
-  big.Nat.from_u64(u64(rows.size))
+  var listing = Listing { limit: no_limit, distinct_designs: false }
+  query.list_by_trying(edit listing, edit meter)
+  big.Nat.from_u64(u64(listing.rows.size))
 }
 
 // Returns those rows, in dictionary order.
+//
+// Two rings are the same *design* if one is a rotation of the other. With `distinct_designs`, which
+// is only for rings, each design is listed once, as the first of its rotations that fits the chart,
+// and the limit counts designs.
 pub fn Rule.starting_rows(
   self,
   chart: [ChartRow],
@@ -45,19 +50,24 @@ pub fn Rule.starting_rows(
   repeats: Bool = false,
   limit: Limit = no_limit,
   budget: Size = default_budget,
+  distinct_designs: Bool = false,
 ) -> List<Row> fails BadChart | OutOfBudget {
   claim never panics
   claim terminates
-  claim (fails BadChart) == not @accepts_chart(chart, edges, repeats)
+  claim (fails BadChart)
+    == (not @accepts_chart(chart, edges, repeats) or (distinct_designs and edges is not :ring))
   claim if succeeds {
     every row in result { @fits(row, chart, edges, repeats) }
   }
 
-  claim if succeeds { result.size == min(@fit_count(chart, edges, repeats), limit) }
+  claim if succeeds and not distinct_designs {
+    result.size == min(@fit_count(chart, edges, repeats), limit)
+  }
+
   claim if succeeds { is_listing(result, limit) }
 
   // A row that fits is only left out of a list that's full of earlier ones.
-  claim if succeeds {
+  claim if succeeds and not distinct_designs {
     every row: Row {
       if @fits(row, chart, edges, repeats) and not result.has(row) {
         result.size == limit and every listed in result { listed.less(row) }
@@ -70,15 +80,17 @@ pub fn Rule.starting_rows(
   claim if succeeds { result.size * chart[0].size <= budget }
 
   query = Query.new(self, chart, edges, repeats)
-  var meter = Meter.new(budget)
-  rows = if query.sweep(edit meter) is some(sweep) {
-    sweep.list(limit, edit meter)
+  if distinct_designs and edges is not :ring { fail BadChart.designs_without_ring }
+
+  var meter = Meter.new(budget), listing = Listing { limit, distinct_designs }
+  if query.sweep(edit meter) is some(sweep) {
+    sweep.list(edit listing, edit meter)
   } else {
-    query.list_by_trying(limit, edit meter)
+    query.list_by_trying(edit listing, edit meter)
   }
 
-  proof query.list_is_whole(rows, limit)
-  rows
+  proof query.list_is_whole(listing.offered, listing.offered.size)
+  take listing.rows
 }
 
 // Returns whether there are any.
@@ -105,22 +117,25 @@ pub fn Rule.can_fit(
   not rows.is_empty()
 }
 
-fn Query.list_by_trying(self, limit: Limit, edit meter: Meter) -> List<Row> fails OutOfBudget {
+fn Query.list_by_trying(self, edit listing: Listing, edit meter: Meter) fails OutOfBudget {
+  proved require listing.offered.size == 0
+  claim if succeeds { @has_filled(listing) }
+  claim listing.limit == old listing.limit
+    and listing.distinct_designs == old listing.distinct_designs
   claim if succeeds {
-    @are_in_position(result) and result.size == min(@fit_count(), limit)
+    listing.offered.size * @size() <= meter.paid_since(old meter)
   }
 
-  claim if succeeds { result.size * @size() <= meter.paid_since(old meter) }
   claim fails == (Meter.spend failed _)
 
   // This is none if there are more rows than any budget could try.
   candidates = @rule.symbols.checked_pow(@size())
 
-  var rows = List<Row>(), number: Size = 0
-  while rows.size < limit and candidates != number {
+  var number: Size = 0
+  while not listing.is_full() and candidates != number {
     // The rows so far are just those that fit and have a lower number.
-    invariant @are_in_position(rows) and rows.size == @fits_below(number) and rows.size <= limit
-    invariant number <= @rule.symbols.power(@size()) and rows.size <= number
+    invariant @are_in_position(listing.offered) and listing.offered.size == @fits_below(number)
+    invariant number <= @rule.symbols.power(@size()) and listing.offered.size <= number
     invariant number * @size() <= meter.paid_since(old meter)
     decreases meter.steps_left
 
@@ -128,12 +143,11 @@ fn Query.list_by_trying(self, limit: Limit, edit meter: Meter) -> List<Row> fail
     row = digits_of(number, @rule.symbols, @size())
     proof numbering.value_of_digits(number, @rule.symbols, @size())
     proof @fits_by_columns(row)
-    if @do_ends_fit(row, row.size, 0, edit meter) { rows.push(row) }
+    if @do_ends_fit(row, row.size, 0, edit meter) { listing.offer(row, edit meter) }
     number += 1
   }
 
   proof @fits_below_grows(number, @rule.symbols.power(@size()))
-  rows
 }
 
 // How many of all the rows that are as long as the chart's top row fit it.

@@ -127,26 +127,30 @@ fn Sweep.count(self, edit meter: Meter) -> big.Nat fails OutOfBudget {
 }
 
 // The counts say which link the nth walk takes at every turn, so this never enters a dead end.
-fn Sweep.list(self, limit: Limit, edit meter: Meter) -> List<Row> fails OutOfBudget {
+fn Sweep.list(self, edit listing: Listing, edit meter: Meter) fails OutOfBudget {
+  proved require listing.offered.size == 0
+  claim if succeeds { @query.has_filled(listing) }
+  claim listing.limit == old listing.limit
+    and listing.distinct_designs == old listing.distinct_designs
   claim if succeeds {
-    @query.are_in_position(result) and result.size == min(@query.fit_count(), limit)
+    meter.paid_since(old meter) >= listing.offered.size * @query.size()
   }
 
-  claim if succeeds { meter.paid_since(old meter) >= result.size * @query.size() }
   claim fails == (Meter.spend failed _)
 
+  // The listing may pass over rows, so its limit can't be the cap. No budget pays for this many.
+  cap = no_limit
+
   proof @query.fits_before_bounds(@span())
-  var rows = List<Row>(), counts = trellises.WalkCounts { ends: [], cap: limit, layers: [] }
+  var counts = trellises.WalkCounts { ends: [], cap, layers: [] }
   for node in 0..@trellis.nodes {
     // Each row is at its own position, which is why none is missed or repeated.
-    invariant @query.are_in_position(rows)
-    invariant rows.size == min(@query.fits_before(node, @span()), limit)
-    invariant meter.paid_since(old meter) >= rows.size * @query.size() and Meter.spend never failed
-    invariant counts.cap == limit and (counts.layers.size == 0 or @trellis.is_complete(counts))
+    invariant @query.are_in_position(listing.offered)
+    invariant listing.offered.size == @query.fits_before(node, @span())
+    invariant meter.paid_since(old meter) >= listing.offered.size * @query.size()
+      and Meter.spend never failed
+    invariant counts.cap == cap and (counts.layers.size == 0 or @trellis.is_complete(counts))
     invariant counts.layers.size == 0 or @query.edges is :ring or @are_tails(counts.ends, [])
-
-    proof @query.fits_before_grows(node, @trellis.nodes, @span())
-    if rows.size == limit { break }
 
     head = @cells_of(node, edit meter)
     if not @can_start_with(head, edit meter) {
@@ -156,23 +160,22 @@ fn Sweep.list(self, limit: Limit, edit meter: Meter) -> List<Row> fails OutOfBud
 
     if counts.layers.is_empty() or @query.edges is :ring {
       ends = @tails_for(head, edit meter)
-      counts = @trellis.capped_counts(ends, limit, edit meter)
+      counts = @trellis.capped_counts(ends, cap, edit meter)
     }
 
     proof @walks_from_head(node, counts.ends)
-    wanted = min(counts.layers[@trellis.places][node], limit - rows.size)
-    for rank in 0..wanted {
+    for rank in 0..counts.layers[@trellis.places][node] {
       // A head's rows follow those of all the lower heads.
-      invariant @query.are_in_position(rows)
-        and rows.size == @query.fits_before(node, @span()) + rank
-      invariant meter.paid_since(old meter) >= rows.size * @query.size()
+      invariant @query.are_in_position(listing.offered)
+        and listing.offered.size == @query.fits_before(node, @span()) + rank
+      invariant meter.paid_since(old meter) >= listing.offered.size * @query.size()
         and Meter.spend never failed
 
-      rows.push(@nth_row(node, rank, counts, edit meter))
+      row = @nth_row(node, rank, counts, edit meter)
+      listing.offer(row, edit meter)
+      if listing.is_full() { return }
     }
   }
-
-  rows
 }
 
 // Returns the row that has `rank` others with the same head before it.

@@ -1,14 +1,20 @@
 import big
 import random
 import rowrules { BadChart, Chart, Edges, OutOfBudget, Row, Rule, parse_row }
-import ./model { Sketch, chart }
+import ./model { Sketch, chart, free_rows }
 
-// Asks all three questions, and expects each to agree with the full list.
+// Asks all three questions, and a ring's designs, and expects each to agree with the full list.
 fn expect_rows(rule: Rule, given: Chart, edges: Edges, repeats: Bool, rows: [Row]) {
   expect rule.starting_rows(given, edges, repeats) == rows
   expect rule.starting_rows(given, edges, repeats, limit: 3) == rows.first_items(3)
   expect rule.count_starting_rows(given, edges, repeats).to_u64() == u64(rows.size)
   expect rule.can_fit(given, edges, repeats) == (rows.size > 0)
+  if edges is not :ring { return }
+
+  limited = rule.starting_rows(given, edges, repeats, limit: 3, distinct_designs: true)
+  designs = model.one_per_design(rows)
+  expect rule.starting_rows(given, edges, repeats, distinct_designs: true) == designs
+  expect limited == designs.first_items(3)
 }
 
 fn expect_fits(rule: Rule, text: Str, edges: Edges, rows: Str, repeats: Bool = false) {
@@ -55,8 +61,6 @@ test "a puzzle has two solutions, until its last row is given" {
   expect_fits(rule, "{clues}0???????????", :ring, "010011010001 011000010001")
   expect_fits(rule, "{clues}001000000011", :ring, "010011010001")
 }
-
-fn free_rows(size: Int, height: Int) -> Chart { List.filled(height, List<u8?>.filled(size, none)) }
 
 fn cuff() -> Chart { free_rows(96, 4) + chart("0110????".repeat(12)) }
 

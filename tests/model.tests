@@ -132,6 +132,16 @@ pub fn starting_rows(rule: Rule, chart: Chart, edges: Edges, repeats: Bool) -> L
   all_rows(rule.symbols, chart[0].size).filter(row => fits(rule, row, chart, edges, repeats))
 }
 
+// Keeps each of these rings unless they include a rotation of it that comes before it.
+pub fn one_per_design(rings: [Row]) -> List<Row> {
+  given = Set.of(rings)
+  rings.filter(ring => not rotations(ring).any(other => other < ring and given.has(other)))
+}
+
+pub fn rotations(ring: [u8]) -> List<Row> {
+  List.filled_by(ring.size, shift => turned(ring, shift))
+}
+
 // Returns a chart of what follows from a row, with about one cell in `sparseness` given. It has
 // fewer rows than `height` if open edges leave no cells for more.
 pub fn chart_from(
@@ -157,3 +167,7 @@ pub fn random_row(rule: Rule, size: Int, edit rng: random.Rng) -> Row {
 
 // Reads a chart that has a slash for each line break.
 pub fn chart(text: Str) -> Chart { rowrules.parse_chart(text.replace("/", "\n")) }
+
+pub fn free_rows(size: Int, height: Int) -> Chart {
+  List.filled(height, List<u8?>.filled(size, none))
+}

@@ -16,6 +16,11 @@ spec fn Query.are_in_position(self, rows: [Row]) -> Bool {
   every at, row in rows { @fits(row) and @position(row) == at }
 }
 
+// Whether a listing was offered each row that fits, in turn, until it was full or they ran out.
+spec fn Query.has_filled(self, listing: Listing) -> Bool {
+  @are_in_position(listing.offered) and (listing.is_full() or listing.offered.size == @fit_count())
+}
+
 proof fn Query.fits_below_grows(self, low: Int, high: Int) {
   require 0 <= low <= high
   decreases high
