@@ -9,6 +9,7 @@ type Search =
   | steady_rings
   | count_starting_rows(Edges, height: Size)
   | starting_rows(Edges, height: Size)
+  | designs(height: Size)
 
 const searches: List<Search> = [
   :predecessors(:open),
@@ -27,6 +28,8 @@ const searches: List<Search> = [
   :starting_rows(:ring, 2),
   :starting_rows(:border(0), 2),
   :starting_rows(:border(0), 10),
+  :designs(1),
+  :designs(2),
 ]
 
 fn main() -> u8 {
@@ -73,6 +76,8 @@ fn run(rule: Rule, search: Search, budget: Size) {
     }
     :starting_rows(edges, height) =>
       _ = rule.starting_rows(free_chart(height), edges, budget: budget)
+    :designs(height) =>
+      _ = rule.starting_rows(free_chart(height), :ring, budget: budget, distinct_designs: true)
   }
 }
 

@@ -1,7 +1,8 @@
 // Checks that the default budget covers a cuff and a puzzle, at their most costly.
 //
 // A chart's shape sets the price of every pass. So a count costs the most when everything fits,
-// which makes its sums the longest, and a list when its rows come last or there are none.
+// which makes its sums the longest, and a list when its rows come last or there are none. A
+// list of designs also pays for the rotations that it passes over.
 import big
 import rowrules { Chart, Edges, Rule }
 
@@ -22,6 +23,8 @@ fn main() -> u8 {
   // Narrower cuffs, on each side of where trying every row gives way to sweeping.
   is_right = check(16, 5, :ring, false) and check(17, 5, :ring, false) and is_right
 
+  is_right = check_few_designs() and is_right
+
   if is_right { 0 } else { 1 }
 }
 
@@ -34,6 +37,9 @@ fn check(size: Int, height: Int, edges: Edges, repeats: Bool) -> Bool {
   var late = copy free
   for at in 0..8 { late[0][at] = 1 }
 
+  // That leaves a puzzle with 16 rows, which are only nine designs.
+  designs = if size == 12 { 9 } else { 10 }
+
   var impossible = copy free
   impossible[0][size / 2] = 0
   impossible[height - 1][size / 2 - (height - 1) * lost / 2] = 1
@@ -41,9 +47,24 @@ fn check(size: Int, height: Int, edges: Edges, repeats: Bool) -> Bool {
   is_right = rule.count_starting_rows(free, edges, repeats) == big.Nat.from_u64(2).pow(size)
     and rule.starting_rows(late, edges, repeats, limit: 10).size == 10
     and rule.can_fit(impossible, edges, repeats) == (height == 1)
+    and (edges is not :ring
+      or rule.starting_rows(late, edges, repeats, limit: 10, distinct_designs: true).size
+        == designs)
   if not is_right {
     Log.line("wrong for {size} by {height}, with {edges} and repeats {repeats}")
   }
+
+  is_right
+}
+
+// This cuff has too few designs to fill the list, so the search has to go through all of its rows.
+fn check_few_designs() -> Bool {
+  rule = Rule.elementary(154)
+  free: Chart = List.filled(4, List<u8?>.filled(96, none))
+  designs = rule.starting_rows(free, :ring, repeats: true, limit: 10, distinct_designs: true)
+  rotations = designs.flat_map(row => List.filled_by(96, cut => row[cut..] + row[..cut]))
+  is_right = Set.of(rotations) == Set.of(rule.starting_rows(free, :ring, repeats: true))
+  if not is_right { Log.line("wrong designs for a repeating cuff") }
 
   is_right
 }
