@@ -1,6 +1,6 @@
 // The laws that relate several calls. This file is only here for its proofs.
 import big
-import ./rowrules { ChartRow, Edges, Row, Rule }
+import ./rowrules { ChartRow, Edges, Limit, Row, Rule, is_rotation_of }
 
 pub fn count_and_list(
   rule: Rule,
@@ -72,6 +72,34 @@ pub fn count_and_list_for_chart(
     rule.count_starting_rows(chart, edges, repeats, budget),
     rule.starting_rows(chart, edges, repeats, budget: budget),
     rule.can_fit(chart, edges, repeats, budget),
+  )
+}
+
+pub fn designs_and_full_list(
+  rule: Rule,
+  chart: [ChartRow],
+  repeats: Bool,
+  limit: Limit,
+  budget: Size,
+) -> (List<Row>, List<Row>) {
+  // I'm never given a row for a design that the full list lacks, such as a rotation that won't fit.
+  claim if succeeds {
+    every design in result.0 { result.1.has(design) }
+  }
+
+  // No two rows in my list are rotations of each other.
+  claim if succeeds { rowrules.are_distinct_designs(result.0) }
+
+  // Every row of the full list is a rotation of one in my list, unless my list reaches my limit.
+  claim if succeeds and result.0.size < limit {
+    every row in result.1 {
+      any design in result.0 { is_rotation_of(row, design) }
+    }
+  }
+
+  (
+    rule.starting_rows(chart, :ring, repeats, limit, budget, distinct_designs: true),
+    rule.starting_rows(chart, :ring, repeats, budget: budget),
   )
 }
 

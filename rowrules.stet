@@ -17,7 +17,7 @@ part src/chart, src/starting_rows, src/sweep, src/listing, src/rotation
 part src/lemmas/walks, src/lemmas/strips, src/lemmas/ranks, src/lemmas/starts, src/lemmas/shifts
 part src/lemmas/seeds, src/lemmas/turns, src/lemmas/scan, src/lemmas/designs, src/lemmas/paths
 part src/lemmas/trails, src/lemmas/columns, src/lemmas/fitting, src/lemmas/cones
-part src/lemmas/sweeps, src/lemmas/rotations
+part src/lemmas/sweeps, src/lemmas/rotations, src/lemmas/listings
 
 import big
 import unicode

@@ -75,6 +75,27 @@ pub fn Rule.starting_rows(
     }
   }
 
+  // The same goes for a design.
+  claim if succeeds and distinct_designs {
+    every row: Row {
+      if @fits(row, chart, edges, repeats) and not has_rotation_up_to(result, row) {
+        result.size == limit and every listed in result { listed.less(row) }
+      }
+    }
+  }
+
+  // A design is listed only once, as the first of its rotations that fits.
+  claim if succeeds and distinct_designs { are_distinct_designs(result) }
+  claim if succeeds and distinct_designs {
+    every listed in result {
+      every row: Row {
+        if @fits(row, chart, edges, repeats) and is_rotation_of(row, listed) {
+          not row.less(listed)
+        }
+      }
+    }
+  }
+
   claim before Meter.new(given) { given == budget and Meter.new never called }
   claim (fails OutOfBudget) == (Meter.spend failed _)
   claim if succeeds { result.size * chart[0].size <= budget }
@@ -89,8 +110,22 @@ pub fn Rule.starting_rows(
     query.list_by_trying(edit listing, edit meter)
   }
 
-  proof query.list_is_whole(listing.offered, listing.offered.size)
+  proof query.offers_are_whole(listing)
+  proof if distinct_designs { query.designs_are_whole(listing) }
+  proof if distinct_designs { query.designs_come_first(listing) }
   take listing.rows
+}
+
+// Whether none of these rings is a rotation of another.
+pub spec fn are_distinct_designs(rings: [Row]) -> Bool {
+  every one in 0..rings.size {
+    every other in 0..rings.size { one == other or not is_rotation_of(rings[one], rings[other]) }
+  }
+}
+
+// Whether a list has this ring, or a rotation of it that comes before it in dictionary order.
+pub spec fn has_rotation_up_to(rings: [Row], ring: [u8]) -> Bool {
+  any listed in rings { is_rotation_of(ring, listed) and not ring.less(listed) }
 }
 
 // Returns whether there are any.

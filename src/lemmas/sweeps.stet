@@ -153,16 +153,6 @@ proof fn Query.fits_before_bounds(self, size: Int) {
   if size < @size() { @fits_before_bounds(size + 1) }
 }
 
-proof fn Query.fits_before_grows(self, low: Int, high: Int, size: Int) {
-  require 0 <= low <= high, size <= @size()
-  decreases @size() - size
-  claim @fits_before(low, size) <= @fits_before(high, size)
-
-  if size < @size() {
-    @fits_before_grows(low * @rule.symbols, high * @rule.symbols, size + 1)
-  }
-}
-
 // Whether these cells could begin a row, and `ends` are the tails that their head allows.
 spec fn Sweep.is_prefix(self, cells: [u8], ends: [Bool]) -> Bool {
   @span() <= cells.size <= @query.size()
