@@ -173,6 +173,9 @@ fn Sweep.list(self, edit listing: Listing, edit meter: Meter) fails OutOfBudget 
 
       row = @nth_row(node, rank, counts, edit meter)
       listing.offer(row, edit meter)
+
+      // Every row so far is paid for, whether or not the listing kept it.
+      prove meter.paid_since(old meter) >= listing.offered.size * @query.size()
       if listing.is_full() { return }
     }
   }

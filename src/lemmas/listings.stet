@@ -68,15 +68,14 @@ proof fn Query.designs_are_whole(self, listing: Listing) {
 
   @offers_are_whole(listing)
   first_of_each_stands_for_all(listing.offered)
-  prove every row in rows { @fits(row) and row.size > 0 }
   prove every one in 0..rows.size {
     every other in 0..rows.size { one == other or not is_rotation_of(rows[one], rows[other]) }
   } by {
     rotations_share_design(rows[one], rows[other])
   }
 
+  // The row that stands for an offered one shares its design, and so is one of its rotations.
   prove every row in listing.offered { has_rotation_up_to(rows, row) } by {
-    prove @fits(row) and stands_for(rows, row)
     prove every listed in rows {
       is_rotation_of(row, listed) == (design_of(row) == design_of(listed))
     } by {
@@ -100,8 +99,6 @@ proof fn Query.designs_come_first(self, listing: Listing) {
       if @fits(row) and is_rotation_of(row, listed) { not row.less(listed) }
     }
   } by {
-    prove listing.offered.has(listed) and @fits(listed)
     rotations_share_design(row, listed)
-    if listing.offered.has(row) { prove stands_for(listing.rows, row) }
   }
 }

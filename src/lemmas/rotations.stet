@@ -9,7 +9,6 @@ proof fn design_is_earliest(ring: [u8], turn: Int) {
   require ring.size > 0
   claim not turned(ring, turn).less(design_of(ring))
 
-  turning_cuts(ring, 0)
   turn_repeats(ring, ring.size, turn)
 }
 
@@ -24,6 +23,8 @@ proof fn turn_keeps_design(ring: [u8], turn: Int) {
   turns_add(ring, turn, other_turn)
   design_is_earliest(ring, turn + other_turn)
   turns_add(ring, turn, own_turn - turn)
+
+  // This is the same argument, from the other ring's side.
   design_is_earliest(other, own_turn - turn)
 }
 
@@ -42,6 +43,8 @@ proof fn rotations_share_design(a: [u8], b: [u8]) {
     turns_add(b, turn_b, -turn_a)
     turning_cuts(b, 0)
     turn_repeats(b, b.size, turn_b - turn_a)
+
+    // Turning b to the shared design, and then undoing a's turn, gives a.
     prove a == turned(b, (turn_b - turn_a).floor_mod(b.size))
   }
 }
@@ -67,7 +70,6 @@ proof fn some_cell_starts_design(ring: [u8]) {
 
   turn = earliest_turn(ring, ring.size)
   turning_cuts(ring, ring.size - turn)
-  prove starts_design(ring, if turn == 0 { 0 } else { ring.size - turn })
 }
 
 proof fn greater_cell_loses(ring: [u8], winner: Int, loser: Int, matched: Int) {
