@@ -63,10 +63,10 @@ A rule or a row that makes no sense fails with `BadRule` or `BadRow`. A limit be
 | `shifting_rings(size, shift)` | The rings that a step moves that far to the right, or to the left if it's negative |
 | `steady_rings(size)` | The rings that stay still or shift by any amount, each with its smallest shift and its period |
 | `count_starting_rows(chart, edges)` | How many starting rows fit a chart, as an exact `big.Nat` |
-| `starting_rows(chart, edges)` | Those rows |
+| `starting_rows(chart, edges)` | Those rows, or with `distinct_designs: true`, one for each design of ring |
 | `can_fit(chart, edges)` | Whether there are any |
 
-Lists of rows are in dictionary order. Each rotation of a ring counts as another row, except in `steady_rings`, which gives only the first.
+Lists of rows are in dictionary order. Each rotation of a ring counts as another row, except in `steady_rings`, which gives only the first, and when you ask for [distinct designs](#each-design-once).
 
 ## Charts
 
@@ -96,7 +96,7 @@ fn main() {
 - **As text,** a chart has a line for each row. `parse_chart` and `format_chart` take an alphabet, and a mark for free cells, which is `?` unless you pass another, as in `free: "*"`. In code, a `Chart` is a list of rows with `none` for a free cell, as in `[[1, none, 0]]`.
 - **A chart that makes no sense** fails with `BadChart`, whatever the budget. That names the row and the cell at fault, if there is one, counting from 0.
 
-Under any elementary rule, the default budget covers the count, a list of ten and `can_fit` for:
+Under any elementary rule, the default budget covers the count, a list of ten, `can_fit` and a ring's first ten designs for:
 
 - a cuff of 96 cells by five rows, or by four if it repeats, with any edges, which takes up to 0.2 s
 - a puzzle of 12 cells by up to 30 rows, with a ring or a border, repeating or not, which takes 0.01 s
@@ -114,6 +114,32 @@ Height costs far more than width. These are about the widest charts that the def
 | 30 | 15 | 15, with a border | 10 | 10, with a border |
 
 A wide chart is swept from left to right (src/sweep.stet), and a narrow one has each starting row tried. Either way, giving more cells does little to bring a taller chart within reach, even if they're the whole top row.
+
+### Each design once
+
+A tube looks the same wherever its round begins, so two rings are the same *design* if one is a rotation of the other. A mirror image is another design, unless it's also a rotation. Pass `distinct_designs: true` to list each design once:
+
+```stet
+import local/rowrules { Rule, format_row, parse_chart }
+
+fn main() {
+  rule = Rule.elementary(54)
+  chart = parse_chart("????????????\n".repeat(4))
+
+  Console.print("{rule.count_starting_rows(chart, :ring, repeats: true)}")  // 85
+  designs = rule.starting_rows(chart, :ring, repeats: true, distinct_designs: true)
+  Console.print("{designs.size}")  // 12
+
+  for row in rule.starting_rows(chart, :ring, repeats: true, limit: 3, distinct_designs: true) {
+    Console.print(format_row(row))  // 000000000000, 000001000001, 000001000101
+  }
+}
+```
+
+- **A design is shown by its first rotation that fits the chart,** in dictionary order. That's its very first rotation unless your clues rule that one out. The ring `1?0` gives 100 and 110, since 001 and 011 don't fit it.
+- **The list is in dictionary order** of the rows shown, and a limit counts designs from its start.
+- **It's only for rings,** whether or not they repeat. With a border or open edges, it fails with `BadChart`, whatever the budget.
+- **The search still goes through the rows that it leaves out,** up to the last design that you want, and pays five more steps for each cell of each row. So all of a chart's designs cost more than all of its rows.
 
 ## Budgets and limits
 
@@ -143,7 +169,8 @@ These hold for every rule and every kind of edges, whenever the call returns an 
 - `can_reach` is false exactly when the target has no predecessor.
 - `shortest_unreachable` lists all the shortest patterns that have no predecessor, and no others. Its list is empty only if every pattern can arise.
 - `still_rings` and `shifting_rings` list all the rings of that size that stay still or shift that far, and no others. For a shift that's further than the window reaches, "no others" is because each candidate is checked on every call.
-- Every listed starting row fits the chart when you `step` it. The full list has them all, and the count equals its length. A list that has reached your limit has the first of them.
+- Every listed starting row fits the chart when you `step` it. Without `distinct_designs`, the full list has them all, and the count equals its length. A list that has reached your limit has the first of them.
+- With `distinct_designs`, no two listed rows are rotations of each other, and each is the first of its rotations that fits. Every row that fits is a rotation of a listed one, unless the list has reached your limit and the row comes after all of it.
 - `can_fit` is false, and the count is 0, exactly when no row fits.
 - Those lists are in dictionary order, with no row twice and no more than your limit.
 - `steady_rings` lists every ring of that size that stays still or shifts by any amount, and no others, with the same check. Each is there once, as its first rotation, with its smallest shift and its period. They're in order of shift, and then in dictionary order.
@@ -152,8 +179,8 @@ These are about every call:
 
 - A search has just the budget that you gave it, and fails with `OutOfBudget` exactly when that runs out.
 - A search pays for what it writes, so its answer never has more cells than its budget. It also pays a set price for each pass over the table, each comparison with a border, each predecessor that it builds, each ring that it guesses and each set of patterns that it extends.
-- A chart search pays a set price for each row that it steps, each column that it compares, each link that it follows and each 64 bits that it adds.
-- A chart search refuses exactly the charts that make no sense, whatever its budget.
+- A chart search pays a set price for each row that it steps, each column that it compares, each link that it follows, each 64 bits that it adds and each row whose design it works out.
+- A chart search refuses exactly the charts that make no sense, and `distinct_designs` on anything but a ring, whatever its budget.
 - Every search ends.
 - `Rule.new` accepts exactly the rules that make sense, and places the window as described. `Rule.elementary` makes the table that the number stands for.
 - No call panics on arguments that fit their types, though one can run out of memory. That isn't proved of `Rule.from_function`, which runs your code.
@@ -166,6 +193,6 @@ proved.stet restates the main ones in terms of the calls themselves, such as `st
 - A small budget keeps a search short, however large the rule. test/budget.stet times that.
 - `Rule.from_function` makes the right table. Its budget and its window's place are only proved for the functions that the benchmark gives it.
 - Rows and charts convert to and from text, and a refusal names the right reason, row and cell.
-- The proofs' own meaning of a step and of a shift is the one on this page. For that, the tests compare the package with a separate model that tries every row, for all 256 elementary rules and for random rules of up to three symbols and four cells.
+- The proofs' own meaning of a step, a shift and a rotation is the one on this page. For that, the tests compare the package with a separate model that tries every row, for all 256 elementary rules and for random rules of up to three symbols and four cells.
 
 The proofs about budgets cover the kinds of work that are listed above, and don't limit a search's total time or memory. Checking the target or the chart and sorting the answer aren't charged for.

@@ -25,6 +25,11 @@ fn main() {
   Console.print("\n{starts} cast-on rows show ░██░ twice, four rows later, such as:")
   for row in rule.starting_rows(chart, :ring, limit: 1) { print_swatch(rule, row, height: 5) }
 
+  // Each rotation of a ring is another row, but on a tube they all look the same.
+  Console.print("\nDesigns of 12 stitches that repeat every four rows under rule 54:")
+  tube = parse_chart("????????????\n".repeat(4))
+  print_rows(Rule.elementary(54).starting_rows(tube, :ring, repeats: true, distinct_designs: true))
+
   // A search that runs out of budget fails, so it can't be mistaken for one that found nothing.
   Console.print("\nWith too small a budget:")
   print_rows(rule.shortest_unreachable(budget: 100)) catch rowrules.OutOfBudget(failure) {
