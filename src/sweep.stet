@@ -170,6 +170,7 @@ fn Sweep.list(self, edit listing: Listing, edit meter: Meter) fails OutOfBudget 
         and listing.offered.size == @query.fits_before(node, @span()) + rank
       invariant meter.paid_since(old meter) >= listing.offered.size * @query.size()
         and Meter.spend never failed
+      invariant meter.paid_since(old meter) >= 2 * rank
 
       row = @nth_row(node, rank, counts, edit meter)
       listing.offer(row, edit meter)
@@ -178,6 +179,9 @@ fn Sweep.list(self, edit listing: Listing, edit meter: Meter) fails OutOfBudget 
       prove meter.paid_since(old meter) >= listing.offered.size * @query.size()
       if listing.is_full() { return }
     }
+
+    // Each row took at least two steps, so the cap wasn't reached and none was left out.
+    prove @trellis.walks(node, 0, counts.ends) < cap
   }
 }
 
@@ -197,7 +201,7 @@ fn Sweep.nth_row(
   proved require rank < min(@trellis.walks(start, 0, counts.ends), counts.cap)
   claim if succeeds { @query.fits(result) and @query.position(result) == position }
   claim meter.paid_since(old meter) >= Trellis.choose_link.calls.size * @trellis.symbols
-  claim if succeeds { meter.paid_since(old meter) >= @query.size() }
+  claim if succeeds { meter.paid_since(old meter) > @query.size() }
   claim fails == (Meter.spend failed _)
 
   var row = @cells_of(start, edit meter), node = start, to_skip = rank
