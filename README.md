@@ -168,31 +168,32 @@ These hold for every rule and every kind of edges, whenever the call returns an 
 - Every listed predecessor steps to the target exactly. The full list has them all, and the count equals its length.
 - `can_reach` is false exactly when the target has no predecessor.
 - `shortest_unreachable` lists all the shortest patterns that have no predecessor, and no others. Its list is empty only if every pattern can arise.
-- `still_rings` and `shifting_rings` list all the rings of that size that stay still or shift that far, and no others. For a shift that's further than the window reaches, "no others" is because each candidate is checked on every call.
-- Every listed starting row fits the chart when you `step` it. Without `distinct_designs`, the full list has them all, and the count equals its length. A list that has reached your limit has the first of them.
-- With `distinct_designs`, no two listed rows are rotations of each other, and each is the first of its rotations that fits. Every row that fits is a rotation of a listed one, unless the list has reached your limit and the row comes after all of it.
+- `still_rings` and `shifting_rings` list all the rings of that size that stay still or shift that far, and no others.
+- `steady_rings` lists all the rings of that size that stay still or shift by any amount, and no others. Each is there once, as its first rotation, with its smallest shift and its period, which is the length of the motif that it repeats. They're in order of shift (0, 1, -1, 2 and so on), and then in dictionary order.
+- Every listed starting row fits the chart when you `step` it. Without `distinct_designs`, the full list has them all, the count equals its length, and a limit gives you the first ones.
+- With `distinct_designs`, no two listed rows are rotations of each other, and each is the first of its rotations that fits. The full list has a rotation of every row that fits, and a limit gives you the first ones.
 - `can_fit` is false, and the count is 0, exactly when no row fits.
-- Those lists are in dictionary order, with no row twice and no more than your limit.
-- `steady_rings` lists every ring of that size that stays still or shifts by any amount, and no others, with the same check. Each is there once, as its first rotation, with its smallest shift and its period. They're in order of shift, and then in dictionary order.
+- Every list but that of `steady_rings` is in dictionary order, with no row twice and no more rows than your limit.
 
-These are about every call:
+When a ring shifts further than the window reaches, "no others" holds because each candidate is checked on every call.
 
-- A search has just the budget that you gave it, and fails with `OutOfBudget` exactly when that runs out.
-- A search pays for what it writes, so its answer never has more cells than its budget. It also pays a set price for each pass over the table, each comparison with a border, each predecessor that it builds, each ring that it guesses and each set of patterns that it extends.
-- A chart search pays a set price for each row that it steps, each column that it compares, each link that it follows, each 64 bits that it adds and each row whose design it works out.
+These hold whether or not there's an answer:
+
+- Every search ends. It has just the budget that you gave it, and fails with `OutOfBudget` exactly when that runs out.
+- A search's list never has more cells than its budget.
+- A search is charged for its main work: passes over the table, comparisons with a border, predecessors built, rings guessed and sets of patterns extended. For a chart, that's rows stepped, columns compared, links followed, counts added and designs worked out.
 - A chart search refuses exactly the charts that make no sense, and `distinct_designs` on anything but a ring, whatever its budget.
-- Every search ends.
 - `Rule.new` accepts exactly the rules that make sense, and places the window as described. `Rule.elementary` makes the table that the number stands for.
-- No call panics on arguments that fit their types, though one can run out of memory. That isn't proved of `Rule.from_function`, which runs your code.
+- No call panics, if your limit is at least 1 and your size and budget aren't negative, though one can run out of memory. That isn't proved of `Rule.from_function`, which runs your code.
 
-proved.stet restates the main ones in terms of the calls themselves, such as `step`. The lemmas are in src/lemmas/.
+The charges are proved only in the functions that do each kind of work. It isn't proved that a search does no unpaid work elsewhere, so the proofs don't limit its total time or memory. Checking the target or the chart and sorting the answer aren't charged for.
+
+proved.stet restates the main rules in terms of the calls themselves, such as `step`. The lemmas are in src/lemmas/.
 
 ## What's only tested
 
-- A search finishes if it has a fair budget. The proofs would let one charge too much. test/reach.stet tries the most costly cuffs and puzzles.
+- The default budget is enough for a cuff or a puzzle. The proofs would let a search charge too much, so test/reach.stet tries the most costly ones.
 - A small budget keeps a search short, however large the rule. test/budget.stet times that.
-- `Rule.from_function` makes the right table. Its budget and its window's place are only proved for the functions that the benchmark gives it.
+- `Rule.from_function` makes the right table, places its window as described and keeps to its budget.
 - Rows and charts convert to and from text, and a refusal names the right reason, row and cell.
-- The proofs' own meaning of a step, a shift and a rotation is the one on this page. For that, the tests compare the package with a separate model that tries every row, for all 256 elementary rules and for random rules of up to three symbols and four cells.
-
-The proofs about budgets cover the kinds of work that are listed above, and don't limit a search's total time or memory. Checking the target or the chart and sorting the answer aren't charged for.
+- The proofs mean the same by a step, a shift and a rotation as this page does. For that, the tests compare the package with a separate model that tries every row, for all 256 elementary rules and for random rules of up to three symbols and a width of four.
