@@ -55,6 +55,28 @@ test "under any alphabet, a row reads back as it was, or is refused at its first
   }
 }
 
+const tone = "\u{1F3FD}"  // A skin tone, which joins the thumb before it.
+
+test "a row is refused at the first cell whose character would join the one before it" {
+  thumbs = "{tone}👍👍{tone}"
+  expect format_row([1, 0, 2], thumbs) fails _
+  expect parse_row(format_row([0, 1, 1], thumbs), thumbs) == [0, 1, 1]
+  expect parse_row(format_row([2, 2], thumbs), thumbs) == [2, 2]
+
+  // Two of this letter make a flag.
+  expect format_row([1, 0, 0], "\u{1F1EB}.") fails _
+}
+
+test "a chart is refused at the first cell whose character would join the one before it" {
+  thumbs = "👍👍{tone}"
+  expect format_chart([[1, 0], [0, none]], thumbs, free: tone) fails _
+  expect format_chart([[1, none, 0]], "ab", free: "\u{301}") fails _
+
+  // Nothing joins a line break.
+  chart: Chart = [[none, 0], [none, 1]]
+  expect parse_chart(format_chart(chart, thumbs, tone), thumbs, tone) == chart
+}
+
 test "a cell or a character with no counterpart is refused, by its position in cells" {
   expect parse_row("·█x", "·█") fails :unknown_symbol_at(2)
   expect format_row([0, 2], ".#") fails :unknown_symbol_at(1)
