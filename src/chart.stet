@@ -17,6 +17,7 @@ pub type BadChart =
   | unusable_free_mark
   | free_mark_in_alphabet
   | designs_without_ring
+  | joins_previous_at(row: Size, cell: Size)
 
 BadChart is Shown {
   fn text(self) -> Text {
@@ -30,6 +31,8 @@ BadChart is Shown {
       :unusable_free_mark => "the free mark isn't one character that can stand in a row"
       :free_mark_in_alphabet => "the free mark is also in the alphabet"
       :designs_without_ring => "only a ring can be listed with distinct designs"
+      :joins_previous_at(row, cell) =>
+        "cell {cell} of row {row} has a character that would join the one before it"
     }
   }
 }

@@ -42,7 +42,7 @@ BadRule is Shown {
 }
 
 // Why a row was refused.
-pub type BadRow = too_short | unknown_symbol_at(Size) | unknown_border
+pub type BadRow = too_short | unknown_symbol_at(Size) | unknown_border | joins_previous_at(Size)
 
 BadRow is Shown {
   fn text(self) -> Text {
@@ -50,6 +50,7 @@ BadRow is Shown {
       :too_short => "the row has too few cells"
       :unknown_symbol_at(at) => "cell {at} has an unknown symbol"
       :unknown_border => "the border isn't one of the rule's symbols"
+      :joins_previous_at(at) => "cell {at} has a character that would join the one before it"
     }
   }
 }

@@ -1,4 +1,6 @@
 import rowrules { Chart, format_chart, format_row, parse_chart, parse_row }
+import unicode
+import ./model
 
 test "rows are digits and then letters, unless the caller has an alphabet" {
   expect parse_row("019az") == [0, 1, 9, 10, 35]
@@ -59,22 +61,97 @@ const tone = "\u{1F3FD}"  // A skin tone, which joins the thumb before it.
 
 test "a row is refused at the first cell whose character would join the one before it" {
   thumbs = "{tone}👍👍{tone}"
-  expect format_row([1, 0, 2], thumbs) fails _
+  expect format_row([1, 0, 2], thumbs) fails :joins_previous_at(1)
   expect parse_row(format_row([0, 1, 1], thumbs), thumbs) == [0, 1, 1]
   expect parse_row(format_row([2, 2], thumbs), thumbs) == [2, 2]
 
   // Two of this letter make a flag.
-  expect format_row([1, 0, 0], "\u{1F1EB}.") fails _
+  expect format_row([1, 0, 0], "\u{1F1EB}.") fails :joins_previous_at(2)
 }
 
 test "a chart is refused at the first cell whose character would join the one before it" {
   thumbs = "👍👍{tone}"
-  expect format_chart([[1, 0], [0, none]], thumbs, free: tone) fails _
-  expect format_chart([[1, none, 0]], "ab", free: "\u{301}") fails _
+  expect format_chart([[1, 0], [0, none]], thumbs, free: tone) fails :joins_previous_at(1, 1)
+  expect format_chart([[1, none, 0]], "ab", free: "\u{301}") fails :joins_previous_at(0, 1)
 
   // Nothing joins a line break.
   chart: Chart = [[none, 0], [none, 1]]
   expect parse_chart(format_chart(chart, thumbs, tone), thumbs, tone) == chart
+}
+
+// A character for each way in which Unicode lets one join another.
+const joiners: List<Text> = [
+  "e",
+  "\u{301}",  // An accent.
+  "\u{93E}",  // A vowel sign that takes up space.
+  "\u{600}",  // A sign that joins what follows it.
+  "👍",
+  "👍\u{200D}",  // This joins an emoji that follows it.
+  "\u{200D}",
+  tone,
+  "\u{1F1EB}",  // Half of a flag.
+  "🇮🇸",
+  "\u{1100}",  // The three parts of a Korean syllable, and a whole one.
+  "\u{1161}",
+  "\u{11A8}",
+  "\u{AC00}",
+  "\u{915}",  // A Devanagari consonant, the sign that links two, and both together.
+  "\u{94D}",
+  "\u{915}\u{94D}",
+  "\r",
+  "\n",
+]
+
+// Nothing joins a tab, so each of those stays a character of its own, and is symbol 2n.
+fn alphabet_of(letters: [Text]) -> Text { letters.join("\t") }
+
+// Returns the first of these characters that doesn't stay apart once it's written after the others.
+fn first_to_join(letters: [Text]) -> Size? {
+  for at in 0..letters.size {
+    written = letters[..at + 1].join("")
+    if unicode.graphemes(written).map(letter => Text(letter)) != letters[..at + 1] { return at }
+  }
+
+  none
+}
+
+type Joiner = Int where 0 <= it < 19
+
+test "any row reads back as it was written, or is refused where it wouldn't" (picks: List<Joiner>) {
+  expect_row_reads_back(picks)
+}
+
+test "so does every row of three characters" {
+  for cells in model.all_rows(joiners.size, 3) { expect_row_reads_back(cells.map(n => Int(n))) }
+}
+
+fn expect_row_reads_back(picks: [Int]) {
+  (row, alphabet) = (picks.map(pick => u8(2 * pick)), alphabet_of(joiners))
+  if first_to_join(picks.map(pick => joiners[pick])) is some(at) {
+    expect format_row(row, alphabet) fails :joins_previous_at(at)
+  } else {
+    expect parse_row(format_row(row, alphabet), alphabet) == row
+  }
+}
+
+// These leave out the line breaks, which a chart refuses wherever they are.
+type ChartJoiner = Int where 0 <= it < 17
+
+test "any chart reads back as it was written, or is refused where it wouldn't" (
+  rows: List<(ChartJoiner, ChartJoiner, ChartJoiner)>,
+  mark: ChartJoiner,
+) {
+  picks: List<List<Int>> = rows.map(((a, b, c)) => [a, b, c]) + [[mark]]
+  chart: Chart = picks.map(row => row.map(pick => if pick == mark { none } else { u8(2 * pick) }))
+  free = joiners[mark]
+  alphabet = alphabet_of(joiners.map(letter => if letter == free { "#" } else { letter }))
+  for down, row in picks {
+    at = first_to_join(row.map(pick => joiners[pick])) else continue
+    expect format_chart(chart, alphabet, free) fails :joins_previous_at(down, at)
+    return
+  }
+
+  expect parse_chart(format_chart(chart, alphabet, free), alphabet, free) == chart
 }
 
 test "a cell or a character with no counterpart is refused, by its position in cells" {
