@@ -16,6 +16,7 @@
 10. Counting a chart's starting rows is a search, as listing them and asking whether any fits are, so rules 6 and 7 hold for all three.
 11. With `distinct_designs`, no two rows in my list are rotations of each other.
 12. With `distinct_designs`, every row of the full list is a rotation of one in my list, unless my list reaches my limit.
+13. Text that's written for me never reads back as another row or chart.
 
 ## Other rules
 - The caller chooses what lies past the ends of a row: unknown cells, the row's other end, or a border of one symbol. A *pattern* always has unknown cells around it, so an unreachable one can't appear anywhere in any row.
@@ -40,3 +41,4 @@
 - `format_chart` writes no line break after the last row.
 - `parse_chart` and `format_chart` refuse a chart with no rows or an empty row, so a blank line is refused. They don't check the rows' lengths, which depend on the rule and the edges.
 - A line feed or a carriage return can't be the free mark, and `format_chart` refuses a cell whose character is one, since it could be read back as the end of a row.
+- `format_row` and `format_chart` refuse a cell whose character would join the one before it, even if that's the free mark. They name the first cell that's at fault for any reason. The alphabet itself isn't refused, so its other rows can still be written.

@@ -30,7 +30,7 @@ demo/main.stet is a longer program, which draws swatches and handles a search th
 
 ## Rules and rows
 
-A rule has 2 to 256 symbols, numbered from 0. A row is a list of at least one. `parse_row` and `format_row` convert rows from and to text, with digits or with an alphabet of your own, such as `".#"`. Each character that a person sees, such as an emoji, stands for one symbol.
+A rule has 2 to 256 symbols, numbered from 0. A row is a list of at least one. `parse_row` and `format_row` convert rows from and to text, with digits or with an alphabet of your own, such as `".#"`. Each character that a person sees, such as an emoji, stands for one symbol. If a cell's character would join the one before it, as a skin tone joins a thumb, the text would read back wrong, so `format_row` and `format_chart` refuse that cell.
 
 | To make a rule from | Write |
 |-|-|
@@ -195,5 +195,5 @@ proved.stet restates the main rules in terms of the calls themselves, such as `s
 - The default budget is enough for a cuff or a puzzle. The proofs would let a search charge too much, so test/reach.stet tries the most costly ones.
 - A small budget keeps a search short, however large the rule. test/budget.stet times that.
 - `Rule.from_function` makes the right table, places its window as described and keeps to its budget.
-- Rows and charts convert to and from text, and a refusal names the right reason, row and cell.
+- Rows and charts convert to and from text, which never reads back as another row or chart. A refusal names the right reason, row and cell.
 - The proofs mean the same by a step, a shift and a rotation as this page does. For that, the tests compare the package with a separate model that tries every row, for all 256 elementary rules and for random rules of up to three symbols and a width of four.

@@ -23,15 +23,19 @@ pub fn parse_row(text: Str, alphabet: Str = default_alphabet) -> Row fails BadRo
   row
 }
 
-// Writes a row. It fails at the first cell that the alphabet has no character for.
+// Writes a row. It fails at the first cell that the alphabet has no character for, or whose
+// character would join the one before it.
 pub fn format_row(row: [u8], alphabet: Str = default_alphabet) -> Text fails BadRow {
   claim never panics
 
   letters = unicode.graphemes(alphabet).list()
-  var text = ""
-  for at, cell in row { text.add(letters.get(cell) else fail :unknown_symbol_at(at)) }
+  var writer = Writer {}
+  for at, cell in row {
+    letter = letters.get(cell) else fail :unknown_symbol_at(at)
+    if not writer.add(letter) { fail :joins_previous_at(at) }
+  }
 
-  text
+  take writer.text
 }
 
 // Reads a chart such as "1?0\n??1", which has a line for each row. A final line break is optional.
@@ -65,7 +69,8 @@ pub fn parse_chart(
   chart
 }
 
-// Writes a chart, with a line break between its rows and none after the last.
+// Writes a chart, with a line break between its rows and none after the last. As in a row, no
+// cell's character may join the one before it.
 pub fn format_chart(
   chart: [ChartRow],
   alphabet: Str = default_alphabet,
@@ -77,21 +82,39 @@ pub fn format_chart(
   check_free_mark(free, letters)
   if chart.is_empty() { fail :no_rows }
 
-  var text = ""
+  var writer = Writer {}
   for down, row in chart {
     if row.is_empty() { fail :empty_row(down) }
-    if down > 0 { text.add("\n") }
+    if down > 0 { writer.end_line() }
     for at, cell in row {
       letter = if cell is some(symbol) { letters.get(symbol) } else { free }
       if letter is some(drawn) and not can_end_line(drawn) {
-        text.add(drawn)
+        if not writer.add(drawn) { fail :joins_previous_at(down, at) }
       } else {
         fail :unknown_symbol_at(down, at)
       }
     }
   }
 
-  text
+  take writer.text
+}
+
+// Text that's written a character at a time, with the size in bytes of the last one on its line.
+type Writer { text: Text = "", last_size: Size = 0 }
+
+// Returns false if the character has joined the one before it, as a skin tone joins a thumb.
+fn Writer.add(edit self, letter: Str) -> Bool {
+  @text.add(letter)
+  previous_size = replace(edit @last_size, letter.size)
+
+  // Nothing further back matters, so long as the previous character didn't join it.
+  pair = @text.last_bytes(previous_size + letter.size)
+  previous_size == 0 or unicode.first_graphemes(pair, 1).size == previous_size
+}
+
+fn Writer.end_line(edit self) {
+  @text.add("\n")
+  @last_size = 0
 }
 
 // Returns none if the character stands for no symbol, or for more than one.
