@@ -1,6 +1,6 @@
 import big
 import random
-import rowrules { BadChart, Chart, Edges, OutOfBudget, Row, Rule, parse_row }
+import rowrules { BadChart, Chart, Edges, OutOfBudget, Row, Rule, format_row, parse_row }
 import ./model { Sketch, chart, free_rows }
 
 // Asks all three questions, and a ring's designs, and expects each to agree with the full list.
@@ -87,6 +87,34 @@ test "all three questions about a cuff run out of a small budget" {
   expect rule.count_starting_rows(cuff(), edges, budget: 100) fails OutOfBudget { budget: 100 }
   expect rule.starting_rows(cuff(), edges, limit: 10, budget: 100) fails OutOfBudget { budget: 100 }
   expect rule.can_fit(cuff(), edges, budget: 100) fails OutOfBudget { budget: 100 }
+}
+
+test "a chart whose whole top row is given is checked, though it's too tall to sweep" {
+  top = "1" + "0".repeat(19)
+  expect_rows(Rule.elementary(110), chart(top) + free_rows(20, 5), :ring, false, [parse_row(top)])
+}
+
+test "a tall puzzle is solved if its top row has few free cells" {
+  rule = Rule.elementary(110)
+  given = chart("????????0111110001") + free_rows(18, 16) + chart("111001001101111101")
+  expect rule.count_starting_rows(given, :border(0)).to_u64() == 14
+  expect rule.starting_rows(given, :border(0), limit: 3).map(row => format_row(row))
+    == ["000000110111110001", "000100110111110001", "000111000111110001"]
+  expect_rows(rule, given, :ring, false, [])
+
+  edges = each(:ring, Edges.border(0))
+  expect rule.count_starting_rows(given, edges, budget: 100) fails OutOfBudget { budget: 100 }
+}
+
+test "so is a ring of 96 cells by 40 rows" {
+  rule = Rule.elementary(110)
+  ten_free = chart("?".repeat(10) + "0".repeat(86)) + free_rows(96, 39)
+  expect rule.count_starting_rows(ten_free, :ring).to_u64() == 1024
+  expect rule.starting_rows(ten_free, :ring).size == 1024
+  expect rule.starting_rows(ten_free, :ring, distinct_designs: true).size == 513
+
+  eight_free = chart("?".repeat(8) + "0111".repeat(22)) + free_rows(96, 39)
+  expect_rows(rule, eight_free, :ring, true, [parse_row("0111".repeat(24))])
 }
 
 test "a long chart that only gives its second row has that row's predecessors" (sketch: Sketch) {
