@@ -1,0 +1,111 @@
+// Checks that the default budget covers a chart's first 1,024 candidates, under any rule of width 3
+// and for any chart of up to 96 cells by 40 rows.
+//
+// The rule leaves each cell as it is, so every candidate fits unless a later row rules it out. The
+// given cells have the last symbol, which puts the candidates as late as they can be.
+import random
+import rowrules { Chart, ChartRow, Edges, OutOfBudget, Row, Rule }
+
+const few = 1024
+
+data Shape { size: Size, height: Size, edges: Edges, repeats: Bool }
+
+fn main() -> u8 {
+  var rng = random.new(1), is_right = true
+
+  // The heights are those at which a sweep goes from cheap to out of reach, and the greatest.
+  for (symbols, low, high) in [
+    (2, 5, 10),
+    (3, 4, 7),
+    (4, 3, 5),
+    (6, 3, 4),
+    (12, 2, 3),
+    (32, 1, 2),
+    (69, 1, 2),
+    (256, 1, 2),
+  ] {
+    rule = Rule.new(symbols, 3, List.filled_by(symbols.pow(3), n => u8(n / symbols % symbols)))
+    for height in List.filled_by(high - low + 1, n => low + n) + [11 + rng.below(29), 40] {
+      for edges in [Edges.ring, :border(1), :open] {
+        for size in [96, 1 + rng.below(96)] {
+          // With open edges, it's the bottom row that has that many cells.
+          top_size = if edges is :open { size + 2 * (height - 1) } else { size }
+          repeats = edges is not :open and rng.below(2) == 0
+          shape = Shape { size: top_size, height, edges, repeats }
+          is_right = check(rule, shape, edit rng) and is_right
+        }
+      }
+    }
+  }
+
+  if is_right { 0 } else { 1 }
+}
+
+fn check(rule: Rule, shape: Shape, edit rng: random.Rng) -> Bool {
+  var free_cells = 0
+  while rule.symbols.pow(free_cells + 1) <= few { free_cells += 1 }
+
+  top = top_row(rule, shape.size, free_cells, edit rng)
+  is_right = answers_all(rule, shape, top) catch OutOfBudget(_) { false }
+  if not is_right {
+    Log.line("wrong or out of budget for {rule.symbols} symbols and {shape}")
+  }
+
+  is_right
+}
+
+// Asks every question of a chart that has few candidates.
+fn answers_all(rule: Rule, shape: Shape, top: ChartRow) -> Bool {
+  (edges, repeats) = (shape.edges, shape.repeats)
+  rows = first_candidates(rule, top)
+  chart = shape.chart(top)
+
+  rule.count_starting_rows(chart, edges, repeats).to_u64() == u64(rows.size)
+    and rule.starting_rows(chart, edges, repeats) == rows
+    and rule.can_fit(shape.chart(top, bottom: rows[rows.size - 1]), edges, repeats)
+    and (edges is not :ring
+      or rule.starting_rows(chart, edges, repeats, distinct_designs: true)
+        == rule.starting_rows([top], edges, distinct_designs: true))
+}
+
+// The free cells are at the start, at the end or anywhere.
+fn top_row(rule: Rule, size: Size, free_cells: Size, edit rng: random.Rng) -> ChartRow {
+  var row: ChartRow =
+    List.filled_by(size, at => if at < free_cells { none } else { u8(rule.symbols - 1) })
+  match rng.below(3) {
+    0 => {}
+    1 => row.reverse()
+    else => rng.shuffle(edit row)
+  }
+
+  row
+}
+
+fn first_candidates(rule: Rule, top: [u8?]) -> List<Row> {
+  var rows: List<Row> = [[]]
+  for cell in top {
+    symbols: Row = if cell is some(given) {
+      [given]
+    } else {
+      List.filled_by(rule.symbols, n => u8(n))
+    }
+
+    rows = rows.first_items(few.ceil_div(symbols.size))
+      .flat_map(row => symbols.map(symbol => row + [symbol]))
+  }
+
+  rows.truncate(few)
+  rows
+}
+
+// Returns a chart that's free below its top row, unless it's to end as the row `bottom` would.
+fn Shape.chart(self, top: ChartRow, bottom: Row? = none) -> Chart {
+  lost = if @edges is :open { 1 } else { 0 }
+  List.filled_by(@height, down => {
+    if down == 0 { return top }
+
+    List.filled_by(@size - 2 * lost * down, at => {
+      if bottom is some(row) and down == @height - 1 { row[at + lost * down] } else { none }
+    })
+  })
+}
