@@ -101,7 +101,11 @@ Under any elementary rule, the default budget covers the count, a list of ten, `
 - a cuff of 96 cells by five rows, or by four if it repeats, with any edges, which takes up to 0.2 s
 - a puzzle of 12 cells by up to 30 rows, with a ring or a border, repeating or not, which takes 0.01 s
 
-Height costs far more than width. These are about the widest charts that the default budget can count, under a rule of width 3, when every cell is free. A chart that repeats counts as one row taller.
+A *candidate* is a row that agrees with the chart's top row. Under any rule of width 3, and for any chart of up to 96 cells by 40 rows, with any edges, repeating or not, the default budget also covers:
+
+- the count, the full list, `can_fit` and all of a ring's designs, if there are at most 1,024 candidates
+
+Otherwise, height costs far more than width. These are about the widest charts that the default budget can count, under a rule of width 3, when every cell is free. A chart that repeats counts as one row taller.
 
 | Rows | 2 symbols, ring | 2 symbols, other edges | 3 symbols, ring | 3 symbols, other edges |
 |-|-|-|-|-|
@@ -113,7 +117,7 @@ Height costs far more than width. These are about the widest charts that the def
 | 8 | 17 | 200 | 11 | 11, with a border |
 | 30 | 15 | 15, with a border | 10 | 10, with a border |
 
-A wide chart is swept from left to right (src/sweep.stet), and a narrow one has each starting row tried. Either way, giving more cells does little to bring a taller chart within reach, even if they're the whole top row.
+A chart is either swept from left to right (src/sweep.stet) or has each candidate tried, whichever is cheaper (src/prices.stet). So clues in the top row can bring a taller chart within reach, but those in other rows do little.
 
 ### Each design once
 

@@ -152,39 +152,6 @@ pub fn Rule.can_fit(
   not rows.is_empty()
 }
 
-fn Query.list_by_trying(self, edit listing: Listing, edit meter: Meter) fails OutOfBudget {
-  proved require listing.offered.size == 0
-  claim if succeeds { @has_filled(listing) }
-  claim listing.limit == old listing.limit
-    and listing.distinct_designs == old listing.distinct_designs
-  claim if succeeds {
-    listing.offered.size * @size() <= meter.paid_since(old meter)
-  }
-
-  claim fails == (Meter.spend failed _)
-
-  // This is none if there are more rows than any budget could try.
-  candidates = @rule.symbols.checked_pow(@size())
-
-  var number: Size = 0
-  while not listing.is_full() and candidates != number {
-    // The rows so far are just those that fit and have a lower number.
-    invariant @are_in_position(listing.offered) and listing.offered.size == @fits_below(number)
-    invariant number <= @rule.symbols.power(@size()) and listing.offered.size <= number
-    invariant number * @size() <= meter.paid_since(old meter)
-    decreases meter.steps_left
-
-    meter.spend(@size())
-    row = digits_of(number, @rule.symbols, @size())
-    proof numbering.value_of_digits(number, @rule.symbols, @size())
-    proof @fits_by_columns(row)
-    if @do_ends_fit(row, row.size, 0, edit meter) { listing.offer(row, edit meter) }
-    number += 1
-  }
-
-  proof @fits_below_grows(number, @rule.symbols.power(@size()))
-}
-
 // How many of all the rows that are as long as the chart's top row fit it.
 pub spec fn Rule.fit_count(self, chart: [ChartRow], edges: Edges, repeats: Bool) -> Int {
   top = chart.first() else return 0

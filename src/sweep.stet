@@ -31,7 +31,8 @@ type Sweep {
     }
   }
 
-// Returns none if it's no more work to try every row, as when a window is wider than the chart.
+// Returns none if it's no more work to try every candidate, as when a window is wider than the
+// chart.
 fn Query.sweep(self, edit meter: Meter) -> Sweep? fails OutOfBudget {
   claim if succeeds and result is some(made) { identical(made.query, self) }
   claim meter.paid_since(old meter) >= 0
@@ -44,6 +45,7 @@ fn Query.sweep(self, edit meter: Meter) -> Sweep? fails OutOfBudget {
 
   // No budget could pay for more windows than a list can hold.
   windows = try Size.of(try @rule.symbols.checked_pow(span + 1))
+  if @is_cheaper_to_try(span) { return none }
 
   // With open edges, a row's cell n comes from the window that starts at cell n of the row above.
   left = if @edges is :open { 0 } else { @steps() * @rule.left }
@@ -235,11 +237,16 @@ fn Sweep.cells_of(self, node: Size, edit meter: Meter) -> Row fails OutOfBudget 
   digits_of(node, @query.rule.symbols, @span())
 }
 
-// Checks the columns at the left end, unless this is a ring, where they depend on the tail too.
+// Checks a head against the top row, which is paid for by spelling it out. It then checks the
+// columns at the left end, unless this is a ring, where they depend on the tail too.
 fn Sweep.can_start_with(self, head: [u8], edit meter: Meter) -> Bool fails OutOfBudget {
   proved require head.size == @span(), are_digits(head, @query.rule.symbols)
   claim if succeeds { result == @starts(head) }
   claim meter.paid_since(old meter) >= 0
+
+  for at, cell in head {
+    if @query.chart[0][at] is some(symbol) and cell != symbol { return false }
+  }
 
   @query.edges is :ring or @query.do_ends_fit(head, @left, 0, edit meter)
 }

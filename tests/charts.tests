@@ -166,15 +166,27 @@ test "charts that are just wide enough to be swept agree with the model" {
   for (width, height) in [(2, 5), (2, 6), (3, 3), (3, 4), (4, 2), (4, 3)] {
     for left in 0..width {
       rule = Rule.from_function(2, width, _ => u8(rng.below(2)), left)
-      for size in 10..=13 { expect_as_in_model(rule, size, height, edit rng) }
+      for size in 10..=13 {
+        expect_as_in_model(rule, size, height, edit rng)
+
+        // Clues in the top row can make it cheaper to try each candidate.
+        expect_as_in_model(rule, size, height, edit rng, is_top_free: true)
+      }
     }
   }
 }
 
-fn expect_as_in_model(rule: Rule, size: Int, height: Int, edit rng: random.Rng) {
+fn expect_as_in_model(
+  rule: Rule,
+  size: Int,
+  height: Int,
+  edit rng: random.Rng,
+  is_top_free: Bool = false,
+) {
   for edges in model.all_edges {
     start = model.random_row(rule, size, edit rng)
     var given = model.chart_from(rule, start, edges, height, 1 + rng.below(8), edit rng)
+    if is_top_free { given[0] = free_rows(size, 1)[0] }
 
     // One clue is drawn by itself, so that sometimes nothing fits.
     down = rng.below(given.size)

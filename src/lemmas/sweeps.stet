@@ -3,7 +3,8 @@
 part of rowrules
 
 spec fn Sweep.starts(self, head: [u8]) -> Bool {
-  @query.edges is :ring or @query.ends_fit(head, @left, 0)
+  agrees(head, @query.chart[0][..@span()])
+    and (@query.edges is :ring or @query.ends_fit(head, @left, 0))
 }
 
 spec fn Sweep.finishes(self, head: [u8], tail: [u8]) -> Bool {

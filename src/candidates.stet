@@ -1,0 +1,53 @@
+// Solves a chart by trying its *candidates*, which are the rows that agree with its top row.
+
+part of rowrules
+
+// Offers the candidates that fit, in dictionary order, until the listing is full or they run out.
+fn Query.list_by_trying(self, edit listing: Listing, edit meter: Meter) fails OutOfBudget {
+  proved require listing.offered.size == 0
+  claim if succeeds { @has_filled(listing) }
+  claim listing.limit == old listing.limit
+    and listing.distinct_designs == old listing.distinct_designs
+  claim if succeeds {
+    listing.offered.size * @size() <= meter.paid_since(old meter)
+  }
+
+  claim fails == (Meter.spend failed _)
+
+  // This is none if there are more than any budget could try.
+  candidates = @rule.symbols.checked_pow(free_cells(@chart[0]))
+
+  var number: Size = 0
+  while not listing.is_full() and candidates != number {
+    // The rows so far are just those that fit and come before this candidate.
+    invariant @are_in_position(listing.offered) and listing.offered.size == @fits_below(number)
+    invariant number <= @rule.symbols.power(@size()) and listing.offered.size <= number
+    invariant number * @size() <= meter.paid_since(old meter)
+    decreases meter.steps_left
+
+    meter.spend(@size())
+    row = fill_in(@chart[0], number, @rule.symbols)
+    proof @fits_by_columns(row)
+    if @do_ends_fit(row, row.size, 0, edit meter) { listing.offer(row, edit meter) }
+    number += 1
+  }
+}
+
+fn free_cells(given: [u8?]) -> Size { given.count(cell => cell is none) }
+
+// Writes a number's digits in a row's free cells.
+fn fill_in(given: [u8?], number: Size, symbols: SymbolCount) -> Row {
+  var row = List.filled(given.size, u8(0)), rest = number
+  for at, cell in reverse given {
+    if cell is some(symbol) {
+      row[at] = symbol
+    } else {
+      row[at] = u8(rest % symbols)
+      rest /= symbols
+    }
+  }
+
+  row
+}
+
+expect fill_in([none, 2, none, none], 11, 3) == [1, 2, 0, 2]

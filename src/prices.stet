@@ -1,0 +1,44 @@
+// Chooses how to solve a chart, from what each way would take from the budget.
+//
+// A price is a float, since it can be far more than any budget. It never affects an answer, and nor
+// does the caller's budget affect the choice, so a larger budget never loses an answer.
+
+part of rowrules
+
+// Whether trying all the candidates costs no more than sweeping past them. Both go through the
+// heads in order, at one price for each, so trying is then also cheaper for a list that stops
+// early.
+fn Query.is_cheaper_to_try(self, span: Size) -> Bool {
+  proved require span <= @size()
+
+  candidates = F64(@rule.symbols).powi(free_cells(@chart[0]))
+  heads = F64(@rule.symbols).powi(free_cells(@chart[0][..span]))
+  candidates * @candidate_price() <= @trellis_price(span) + heads * @head_price(span)
+}
+
+// What it costs to write a candidate and to find out whether it fits.
+fn Query.candidate_price(self) -> F64 {
+  size = F64(@size())
+  size + @ends_price(size, columns: size)
+}
+
+// What a sweep pays before it looks at any head.
+fn Query.trellis_price(self, span: Size) -> F64 {
+  cells = F64(span + 1)
+  F64(@rule.symbols).powi(span + 1) * @ends_price(cells, columns: F64(@size() - span))
+}
+
+// The least that it then pays for each head that agrees with the top row.
+fn Query.head_price(self, span: Size) -> F64 {
+  cells = F64(span)
+  if @edges is not :ring { return @ends_price(cells, columns: 0.0) }
+
+  links = F64(@rule.symbols) * F64(@size() - span)
+  F64(@rule.symbols).powi(span) * (cells + @ends_price(2.0 * cells, columns: cells) + links)
+}
+
+// What it costs to write some cells, step them, and compare some of their columns with the chart's.
+fn Query.ends_price(self, cells: F64, columns: F64) -> F64 {
+  steps = F64(@steps())
+  cells + steps * F64(@rule.width) * (cells + 1.0) + (steps + 1.0) * columns
+}
