@@ -4,7 +4,7 @@
 // which makes its sums the longest, and a list when its rows come last or there are none. A
 // list of designs also pays for the rotations that it passes over.
 import big
-import rowrules { Chart, Edges, Rule }
+import rowrules { Chart, Edges, Rule, parse_row }
 
 const closed_edges: List<Edges> = [:ring, :border(0), :border(1)]
 
@@ -24,6 +24,9 @@ fn main() -> u8 {
   is_right = check(16, 5, :ring, false) and check(17, 5, :ring, false) and is_right
 
   is_right = check_few_designs() and is_right
+  for height in 1..=40 {
+    is_right = check_first_rows(height, :ring) and check_first_rows(height, :border(0)) and is_right
+  }
 
   if is_right { 0 } else { 1 }
 }
@@ -65,6 +68,20 @@ fn check_few_designs() -> Bool {
   rotations = designs.flat_map(row => List.filled_by(96, cut => row[cut..] + row[..cut]))
   is_right = Set.of(rotations) == Set.of(rule.starting_rows(free, :ring, repeats: true))
   if not is_right { Log.line("wrong designs for a repeating cuff") }
+
+  is_right
+}
+
+// Every row fits a free chart, so its first ten are the numbers 0 to 9.
+fn check_first_rows(height: Size, edges: Edges) -> Bool {
+  rule = Rule.elementary(110)
+  free: Chart = List.filled(height, List<u8?>.filled(96, none))
+  is_right = rule.can_fit(free, edges)
+    and rule.starting_rows(free, edges, limit: 10)
+      == List.filled_by(10, number => parse_row(number.to_radix(2, 96)))
+  if not is_right {
+    Log.line("wrong first rows at a height of {height}, with {edges}")
+  }
 
   is_right
 }

@@ -117,6 +117,25 @@ test "so is a ring of 96 cells by 40 rows" {
   expect_rows(rule, eight_free, :ring, true, [parse_row("0111".repeat(24))])
 }
 
+// test/reach.stet does this at every height up to 40.
+test "the first rows of a free chart are found, though it's too tall to sweep" {
+  rule = Rule.elementary(110)
+  edges = each(:ring, Edges.border(0))
+  ten = model.all_rows(2, 4)[..10].map(ending => List.filled(92, u8(0)) + ending)
+  free = free_rows(96, each(9, 24, 25))
+  expect rule.can_fit(free, edges)
+  expect rule.starting_rows(free, edges, limit: 10) == ten
+}
+
+test "so are those of a tall chart with a clue in its last row" {
+  rule = Rule.elementary(110)
+  edges = each(:ring, Edges.border(0))
+  (height, endings) = each((12, "0001 0010 0110"), (20, "0010 0011 0101"))
+  given = free_rows(96, height - 1) + chart("?".repeat(94) + "1?")
+  expect rule.starting_rows(given, edges, limit: 3)
+    == endings.words().map(ending => parse_row("0".repeat(92) + ending))
+}
+
 test "a long chart that only gives its second row has that row's predecessors" (sketch: Sketch) {
   rule = sketch.rule()
   var rng = random.new(sketch.seed)
