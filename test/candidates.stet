@@ -46,7 +46,13 @@ fn check(rule: Rule, shape: Shape, edit rng: random.Rng) -> Bool {
   while rule.symbols.pow(free_cells + 1) <= few { free_cells += 1 }
 
   top = top_row(rule, shape.size, free_cells, edit rng)
-  is_right = answers_all(rule, shape, top) catch OutOfBudget(_) { false }
+  more = if rng.below(2) == 0 { 1 + rng.below(4) } else { shape.size }
+  freer_top = top_row(rule, shape.size, free_cells + more, edit rng)
+  is_right = (answers_all(rule, shape, top)
+      and finds_first(rule, shape, freer_top)) catch OutOfBudget(_) {
+    false
+  }
+
   if not is_right {
     Log.line("wrong or out of budget for {rule.symbols} symbols and {shape}")
   }
@@ -66,6 +72,21 @@ fn answers_all(rule: Rule, shape: Shape, top: ChartRow) -> Bool {
     and (edges is not :ring
       or rule.starting_rows(chart, edges, repeats, distinct_designs: true)
         == rule.starting_rows([top], edges, distinct_designs: true))
+}
+
+// Asks for all that the first few candidates can give, of a chart that has more.
+fn finds_first(rule: Rule, shape: Shape, top: ChartRow) -> Bool {
+  (edges, repeats) = (shape.edges, shape.repeats)
+  rows = first_candidates(rule, top)
+  last = rows[rows.size - 1]
+  chart = shape.chart(top)
+  if rule.starting_rows(chart, edges, repeats, limit: rows.size) != rows { return false }
+  if not rule.can_fit(shape.chart(top, bottom: last), edges, repeats) { return false }
+  if edges is not :ring { return true }
+
+  designs = rule.starting_rows([top], edges, limit: few, distinct_designs: true)
+    .filter(design => design <= last)
+  rule.starting_rows(chart, edges, repeats, limit: designs.size, distinct_designs: true) == designs
 }
 
 // The free cells are at the start, at the end or anywhere.
