@@ -104,6 +104,8 @@ Under any elementary rule, the default budget covers the count, a list of ten, `
 A *candidate* is a row that agrees with the chart's top row. Under any rule of width 3, and for any chart of up to 96 cells by 40 rows, with any edges, repeating or not, the default budget also covers:
 
 - the count, the full list, `can_fit` and all of a ring's designs, if there are at most 1,024 candidates
+- `can_fit`, if one of the first 1,024 candidates in dictionary order fits
+- a list of rows or of designs, if it reaches its limit among those first 1,024
 
 Otherwise, height costs far more than width. These are about the widest charts that the default budget can count, under a rule of width 3, when every cell is free. A chart that repeats counts as one row taller.
 
@@ -117,7 +119,7 @@ Otherwise, height costs far more than width. These are about the widest charts t
 | 8 | 17 | 200 | 11 | 11, with a border |
 | 30 | 15 | 15, with a border | 10 | 10, with a border |
 
-A chart is either swept from left to right (src/sweep.stet) or has each candidate tried, whichever is cheaper (src/prices.stet). So clues in the top row can bring a taller chart within reach, but those in other rows do little.
+A chart is either swept from left to right (src/sweep.stet) or has each candidate tried, whichever is cheaper (src/prices.stet), and a short list tries the first candidates before a costly sweep. So clues in the top row can bring a taller chart within reach, but those in other rows do little.
 
 ### Each design once
 

@@ -2,10 +2,12 @@
 
 part of rowrules
 
-// Offers the candidates that fit, in dictionary order, until the listing is full or they run out.
-fn Query.list_by_trying(self, edit listing: Listing, edit meter: Meter) fails OutOfBudget {
+// Offers the candidates that fit, in dictionary order, until the listing is full, they run out or
+// `at_most` have been tried.
+fn Query.list_by_trying(self, edit listing: Listing, edit meter: Meter, at_most: Size? = none)
+    fails OutOfBudget {
   proved require listing.offered.size == 0
-  claim if succeeds { @has_filled(listing) }
+  claim if succeeds and (at_most is none or listing.is_full()) { @has_filled(listing) }
   claim listing.limit == old listing.limit
     and listing.distinct_designs == old listing.distinct_designs
   claim if succeeds {
@@ -18,7 +20,7 @@ fn Query.list_by_trying(self, edit listing: Listing, edit meter: Meter) fails Ou
   candidates = @rule.symbols.checked_pow(free_cells(@chart[0]))
 
   var number: Size = 0
-  while not listing.is_full() and candidates != number {
+  while not listing.is_full() and candidates != number and at_most != number {
     // The rows so far are just those that fit and come before this candidate.
     invariant @are_in_position(listing.offered) and listing.offered.size == @fits_below(number)
     invariant number <= @rule.symbols.power(@size()) and listing.offered.size <= number

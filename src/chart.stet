@@ -119,6 +119,7 @@ fn Query.do_ends_fit(self, cells: [u8], first: Size, last: Size, edit meter: Met
   claim meter.paid_since(old meter) >= Query.does_column_fit.calls.size * (@steps() + 1)
   claim fails == (Meter.spend failed _)
 
+  meter.spend(cells.size)
   history = @history(cells, edit meter)
   meter.spend(history.size, times: first + last)
   for at in 0..first {
@@ -137,20 +138,20 @@ fn Query.do_ends_fit(self, cells: [u8], first: Size, last: Size, edit meter: Met
 }
 
 // Returns a row, and then each row that the chart's steps make from it.
-fn Query.history(self, row: [u8], edit meter: Meter) -> List<Row> fails OutOfBudget {
+fn Query.history(self, take row: Row, edit meter: Meter) -> List<Row> fails OutOfBudget {
   proved require are_digits(row, @rule.symbols)
-  claim if succeeds { @is_history(result, row) }
-  claim meter.paid_since(old meter) >= Rule.next_row.calls.size * @rule.width * (row.size + 1)
+  claim if succeeds { @is_history(result, old row) }
+  claim meter.paid_since(old meter) >= Rule.next_row.calls.size * @rule.width * ((old row).size + 1)
   claim fails == (Meter.spend failed _)
 
-  meter.spend(row.size)
+  size = row.size
   var rows: List<Row> = [row]
   for down in 0..@steps() {
-    invariant meter.paid_since(old meter) >= Rule.next_row.calls.size * @rule.width * (row.size + 1)
+    invariant meter.paid_since(old meter) >= Rule.next_row.calls.size * @rule.width * (size + 1)
     invariant rows.size == down + 1
-    invariant every done in 0..rows.size { rows[done] == @rule.after(row, @edges, done) }
+    invariant every done in 0..rows.size { rows[done] == @rule.after(old row, @edges, done) }
 
-    meter.spend(@rule.width, times: row.size + 1)
+    meter.spend(@rule.width, times: size + 1)
     rows.push(@rule.next_row(rows[down], @edges))
   }
 

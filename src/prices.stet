@@ -5,6 +5,10 @@
 
 part of rowrules
 
+// How many of a chart's first candidates the default budget is meant to cover. README.md says for
+// which charts, and test/candidates.stet checks it.
+const few_candidates = 1024
+
 // Whether trying all the candidates costs no more than sweeping past them. Both go through the
 // heads in order, at one price for each, so trying is then also cheaper for a list that stops
 // early.
@@ -14,6 +18,18 @@ fn Query.is_cheaper_to_try(self, span: Size) -> Bool {
   candidates = F64(@rule.symbols).powi(free_cells(@chart[0]))
   heads = F64(@rule.symbols).powi(free_cells(@chart[0][..span]))
   candidates * @candidate_price() <= @trellis_price(span) + heads * @head_price(span)
+}
+
+// Whether a short list should look among the first few candidates before it pays for a sweep.
+// That's wasted if they don't fill it, so it may only add a sliver to the sweep's price, and less
+// still if it could push the sweep past the default budget.
+fn Query.should_try_a_few_first(self, span: Size) -> Bool {
+  proved require span <= @size()
+
+  trellis = @trellis_price(span)
+  writing_windows = F64(@rule.symbols).powi(span + 1) * F64(span + 1)
+  sliver = if trellis > F64(default_budget) { trellis / 32.0 } else { writing_windows }
+  F64(few_candidates) * @candidate_price() <= sliver
 }
 
 // What it costs to write a candidate and to find out whether it fits.

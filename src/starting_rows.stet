@@ -31,7 +31,7 @@ pub fn Rule.count_starting_rows(
   }
 
   var meter = Meter.new(budget)
-  if query.sweep(edit meter) is some(sweep) { return sweep.count(edit meter) }
+  if query.sweep_span() is some(span) { return query.sweep(span, edit meter).count(edit meter) }
 
   var listing = Listing { limit: no_limit, distinct_designs: false }
   query.list_by_trying(edit listing, edit meter)
@@ -104,16 +104,37 @@ pub fn Rule.starting_rows(
   if distinct_designs and edges is not :ring { fail BadChart.designs_without_ring }
 
   var meter = Meter.new(budget), listing = Listing { limit, distinct_designs }
-  if query.sweep(edit meter) is some(sweep) {
-    sweep.list(edit listing, edit meter)
-  } else {
-    query.list_by_trying(edit listing, edit meter)
-  }
+  query.list(edit listing, edit meter)
 
   proof query.offers_are_whole(listing)
   proof if distinct_designs { query.designs_are_whole(listing) }
   proof if distinct_designs { query.designs_come_first(listing) }
   take listing.rows
+}
+
+fn Query.list(self, edit listing: Listing, edit meter: Meter) fails OutOfBudget {
+  proved require listing.offered.size == 0
+  claim if succeeds { @has_filled(listing) }
+  claim listing.limit == old listing.limit
+    and listing.distinct_designs == old listing.distinct_designs
+  claim if succeeds {
+    listing.offered.size * @size() <= meter.paid_since(old meter)
+  }
+
+  claim fails == (Meter.spend failed _)
+
+  span = @sweep_span() else return @list_by_trying(edit listing, edit meter)
+
+  if listing.limit <= few_candidates and @should_try_a_few_first(span) {
+    var trial = copy listing
+    @list_by_trying(edit trial, edit meter, at_most: few_candidates)
+    if trial.is_full() {
+      listing = trial
+      return
+    }
+  }
+
+  @sweep(span, edit meter).list(edit listing, edit meter)
 }
 
 // Whether none of these rings is a rotation of another.

@@ -31,12 +31,10 @@ type Sweep {
     }
   }
 
-// Returns none if it's no more work to try every candidate, as when a window is wider than the
-// chart.
-fn Query.sweep(self, edit meter: Meter) -> Sweep? fails OutOfBudget {
-  claim if succeeds and result is some(made) { identical(made.query, self) }
-  claim meter.paid_since(old meter) >= 0
-  claim fails == (Meter.spend failed _)
+// Returns how many cells a sweep's nodes would have, or none if it's no more work to try every
+// candidate, as when a window is wider than the chart.
+fn Query.sweep_span(self) -> Size? {
+  claim if result is some(span) { @can_sweep(span) }
 
   span = try Size.of(i128(@steps()) * (@rule.width - 1))
 
@@ -44,8 +42,24 @@ fn Query.sweep(self, edit meter: Meter) -> Sweep? fails OutOfBudget {
   if @size() <= if @edges is :ring { 2 * span } else { span } { return none }
 
   // No budget could pay for more windows than a list can hold.
-  windows = try Size.of(try @rule.symbols.checked_pow(span + 1))
-  if @is_cheaper_to_try(span) { return none }
+  _ = try Size.of(try @rule.symbols.checked_pow(span + 1))
+
+  if @is_cheaper_to_try(span) { none } else { span }
+}
+
+spec fn Query.can_sweep(self, span: Size) -> Bool {
+  span == @steps() * (@rule.width - 1)
+    and @size() > (if @edges is :ring { 2 * span } else { span })
+    and @rule.symbols.power(span + 1) <= 1 << 56
+}
+
+fn Query.sweep(self, span: Size, edit meter: Meter) -> Sweep fails OutOfBudget {
+  proved require @can_sweep(span)
+  claim if succeeds { identical(result.query, self) }
+  claim meter.paid_since(old meter) >= 0
+  claim fails == (Meter.spend failed _)
+
+  windows: Size = @rule.symbols.pow(span + 1)
 
   // With open edges, a row's cell n comes from the window that starts at cell n of the row above.
   left = if @edges is :open { 0 } else { @steps() * @rule.left }
@@ -70,12 +84,17 @@ fn Query.sweep(self, edit meter: Meter) -> Sweep? fails OutOfBudget {
 }
 
 // Returns, for each place, whether the column that a window decides fits the chart there.
-fn Query.places_for(self, window: [u8], left: Size, places: Size, edit meter: Meter) -> List<Bool>
-    fails OutOfBudget {
+fn Query.places_for(
+  self,
+  take window: Row,
+  left: Size,
+  places: Size,
+  edit meter: Meter,
+) -> List<Bool> fails OutOfBudget {
   proved require are_digits(window, @rule.symbols), left + places <= @size()
   claim if succeeds {
     result.size == places
-      and every at in 0..places { result[at] == @column_fits(window, left, at + left) }
+      and every at in 0..places { result[at] == @column_fits(old window, left, at + left) }
   }
 
   claim meter.paid_since(old meter) >= Query.does_column_fit.calls.size * (@steps() + 1)
@@ -87,7 +106,7 @@ fn Query.places_for(self, window: [u8], left: Size, places: Size, edit meter: Me
   var marks = List<Bool>()
   for at in 0..places {
     invariant marks.size == at and Query.does_column_fit.calls.size == at
-    invariant every done in 0..at { marks[done] == @column_fits(window, left, done + left) }
+    invariant every done in 0..at { marks[done] == @column_fits(old window, left, done + left) }
 
     marks.push(@does_column_fit(history, left, at + left))
   }
