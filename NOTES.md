@@ -26,6 +26,7 @@
 - A budget is counted in steps of work and not in time, so a search ends the same way on every machine.
 - Counting a single target's predecessors has no budget, and always runs to the end.
 - The searches for predecessors, rings and unreachable patterns reach far enough as they are, though the default budget runs out on steady rings of 35 cells under an elementary rule.
+- If there are at most 1,024 possible rows of a ring's length, its count takes under a second, however wide the rule. The default budget covers its predecessors, whether it has any, and the still, shifting and steady rings of that length.
 - A ring can be shorter than the window, which then goes round it more than once.
 - With open edges, `step` refuses a row that's shorter than the window, since the next row would have no cells.
 - A shift can be any number, and whole turns of the ring make no difference. So a ring that's all one symbol and stays still is listed for every shift.

@@ -153,7 +153,9 @@ All of those but `step` and `count_predecessors` are searches, and take a `budge
 
 If you only want a few rows, pass a limit, as in `rule.predecessors(target, :ring, limit: 2)`. Every call that returns a list takes one, except `steady_rings`. You get the same rows each time, though only `starting_rows` promises that they're the first in dictionary order.
 
-The package links windows that overlap (src/overlap.stet), so counting predecessors makes one pass over the table for each cell of the target, and doesn't try every row. A ring repeats that `symbols ^ (width - 1)` times, however short it is, in a count or a search. So with 16 symbols and a width of 3, the default budget only covers rings of up to 95 cells.
+The package links windows that overlap (src/overlap.stet), so counting predecessors makes one pass over the table for each cell of the target, and doesn't try every row. A ring repeats that `symbols ^ (width - 1)` times, in a count or a search. So with 16 symbols and a width of 3, the default budget only covers rings of up to 95 cells.
+
+A short ring has each row tried instead, if that's less work (src/short_rings.stet). If there are at most 1,024 possible rows of its length, as with ten cells of two symbols, its count takes under a second, however wide the rule. The default budget then covers its predecessors, `can_reach`, and the still, shifting and steady rings of that length.
 
 Counting predecessors has no budget, and can be slow. It took 17 s for a ring of 40 cells with 8 symbols and a width of 5. A huge count also takes longer to add, so that twice the cells take four times as long: 400,000 blanks under rule 0 took 14 s.
 

@@ -12,7 +12,7 @@
 pub module
 
 part src/rule, src/edges, src/text, src/overlap
-part src/count, src/predecessors, src/unreachable, src/rings, src/catalog
+part src/count, src/predecessors, src/unreachable, src/rings, src/short_rings, src/catalog
 part src/chart, src/starting_rows, src/prices, src/candidates, src/sweep, src/listing, src/rotation
 part src/lemmas/walks, src/lemmas/strips, src/lemmas/ranks, src/lemmas/starts, src/lemmas/shifts
 part src/lemmas/seeds, src/lemmas/turns, src/lemmas/scan, src/lemmas/designs, src/lemmas/paths

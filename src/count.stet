@@ -3,7 +3,8 @@
 part of rowrules
 
 // Returns exactly how many rows step to `target`. For each of the target's cells, this makes at
-// most one addition for each entry of the table. A ring repeats that `symbols ^ (width - 1)` times.
+// most one addition for each entry of the table. A ring repeats that `symbols ^ (width - 1)` times,
+// unless it's less work to try every row.
 pub fn Rule.count_predecessors(self, target: [u8], edges: Edges) -> big.Nat fails BadRow {
   claim never panics
   claim succeeds == @accepts(target, edges)
@@ -11,6 +12,9 @@ pub fn Rule.count_predecessors(self, target: [u8], edges: Edges) -> big.Nat fail
   claim if succeeds and result.value() == 0 { @has_no_predecessor(target, edges) }
 
   @check_row(target, edges)
+  if edges is :ring and @rings_to_try(target.size) is some(rings) {
+    return big.Nat.from_u64(u64(@count_by_trying(target, rings)))
+  }
 
   var total = big.Nat.zero(), counts = List<big.Nat>(), counted_for: Goal? = none
   for start in 0..@links.size {

@@ -38,7 +38,12 @@ pub fn Rule.predecessors(
 
   @check_row(target, edges)
   var meter = Meter.new(budget)
-  var rows = @list_predecessors(target, edges, limit, edit meter)
+  var rows = if edges is :ring and @rings_to_try(target.size) is some(rings) {
+    @try_rings(target.size, rings, :steps_to(target), limit, edit meter)
+  } else {
+    @list_predecessors(target, edges, limit, edit meter)
+  }
+
   prove every row: Row {
     if @leads_to(row, target, edges) and rows.size < limit { rows.has(row) }
   } by {

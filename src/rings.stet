@@ -91,10 +91,12 @@ fn Rule.list_rings(self, size: Size, shift: Int, limit: Limit, edit meter: Meter
 
   // Each window has to give a copy of the cell that's this far round the ring from its own start.
   source = (@left - shift.floor_mod(size)).floor_mod(size)
-  var rings = if source < @width {
-    @rings_copying_inside(size, source, limit, edit meter)
-  } else {
+  var rings = if source >= @width {
     @rings_copying_outside(size, source, limit, edit meter)
+  } else if @rings_to_try(size) is some(count) {
+    @try_rings(size, count, :copies(source), limit, edit meter)
+  } else {
+    @rings_copying_inside(size, source, limit, edit meter)
   }
 
   prove every ring: Row {

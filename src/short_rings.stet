@@ -1,0 +1,83 @@
+// Solves a short ring by trying every row. The overlap graph takes a pass over the table for each
+// of its nodes, which under a wide rule is far more work.
+
+part of rowrules
+
+// What a ring has to do in one step.
+type RingTest = steps_to([u8]) | copies(source: Size)
+
+// Returns how many rings have this size, or none if it's less work to use the graph.
+fn Rule.rings_to_try(self, size: Size) -> Size? {
+  claim if result is some(count) { count == @symbols.power(size) }
+
+  rings = try Size.of(try @symbols.checked_pow(size))
+
+  // These are the steps that each way takes for each of the ring's cells.
+  if i128(rings) * (@width + 1) <= i128(@links.size) * @table.size { rings } else { none }
+}
+
+// Returns the rings that pass a test, or `limit` of them.
+fn Rule.try_rings(
+  self,
+  size: Size,
+  rings: Size,
+  wanted: RingTest,
+  limit: Limit,
+  edit meter: Meter,
+) -> List<Row> fails OutOfBudget {
+  proved require size > 0, rings == @symbols.power(size)
+
+  var found = List<Row>()
+  for number in 0..rings {
+    if found.size == limit { break }
+
+    meter.spend(@width + 1, times: size)
+    ring = @nth_ring(number, size)
+    passes = match wanted {
+      :steps_to(target) => @next_row(ring, :ring) == target
+      :copies(source) => @does_copy(ring, source)
+    }
+
+    if passes { found.push(ring) }
+  }
+
+  found
+}
+
+// This keeps no list, since a count has no budget to limit its memory.
+fn Rule.count_by_trying(self, target: [u8], rings: Size) -> Size {
+  proved require @accepts(target, :ring), rings == @symbols.power(target.size)
+  claim result == @predecessor_count(target, :ring)
+
+  var count: Size = 0
+  for number in 0..rings {
+    if @next_row(@nth_ring(number, target.size), :ring) == target { count += 1 }
+  }
+
+  count
+}
+
+// Rings are numbered in the order of their strips, as the graph finds them. So a list with a limit
+// picks the same ones either way.
+fn Rule.nth_ring(self, number: Size, size: Size) -> Row {
+  proved require size > 0
+
+  cells = digits_of(number, @symbols, size)
+  cut = @left % size
+  cells[cut..] + cells[..cut]
+}
+
+test "trying rings and following links pick the same ones, and trying never costs more" {
+  (width, left) = (7, each(0..7))
+  rule = Rule.new(2, width, List.filled_by(128, window => u8(window * window / 8 % 2)), left)
+  (size, limit) = (each(1..=9), each(1, 3, 1000))
+  target = rule.next_row(digits_of(5, 2, size), :ring)
+  rings = rule.rings_to_try(size) else panic("these rings are short")
+
+  var trying = Meter.new(default_budget), linking = Meter.new(default_budget)
+  expect rule.try_rings(size, rings, :steps_to(target), limit, edit trying)
+    == rule.list_predecessors(target, :ring, limit, edit linking)
+  expect trying.steps_left >= linking.steps_left
+  expect rule.try_rings(size, rings, :copies(3), limit, edit trying)
+    == rule.rings_copying_inside(size, 3, limit, edit linking)
+}
