@@ -1,10 +1,13 @@
 // Checks that the default budget covers the sizes that README.md gives, by reading them from it.
+// The other scripts here check its promises about cuffs, puzzles, candidates and short rings.
+import big
 import io
-import rowrules { OutOfBudget, Rule }
+import rowrules { Chart, Edges, OutOfBudget, Rule }
 
 fn main() -> u8 {
   readme = io.read("README.md").into_text() else panic("README.md is text")
-  if check_steady_rings(readme) { 0 } else { 1 }
+  results = [check_steady_rings(readme), check_long_ring(readme), check_chart_table(readme)]
+  if results.has(false) { 1 } else { 0 }
 }
 
 // Returns the first number that follows some words.
@@ -29,4 +32,52 @@ fn check_steady_rings(readme: Str) -> Bool {
   }
 
   true
+}
+
+// Returns the rule of width 3 that leaves each cell as it is.
+fn unchanging(symbols: Int) -> Rule { Rule.from_function(symbols, 3, cells => cells[1]) }
+
+// A search that runs out of budget ends the script with its failure.
+fn check_long_ring(readme: Str) -> Bool {
+  ring = List.filled(number_after(readme, "only covers rings of"), u8(15))
+  unchanging(16).predecessors(ring, :ring) == [ring]
+}
+
+fn check_chart_table(readme: Str) -> Bool {
+  from_heading = readme.cut_text("| Rows | 2 symbols, ring").1 else panic("the table has gone")
+  var is_right = true
+  for line in from_heading.cut_text("\n\n").0.lines()[2..] {
+    columns = line.trim_chars("|").split('|').list()
+    height = number_in(columns[0])
+    for at, entry in columns[1..] {
+      all_edges: List<Edges> = if at % 2 == 0 {
+        [:ring]
+      } else if entry.contains("with a border") {
+        [:border(0)]
+      } else {
+        [:border(0), :open]
+      }
+
+      for edges in all_edges {
+        is_right = is_counted(2 + at / 2, number_in(entry), height, edges) and is_right
+      }
+    }
+  }
+
+  is_right
+}
+
+fn number_in(entry: Str) -> Size {
+  entry.trim().cut(' ').0.replace(",", "").to_int() else panic("\"{entry}\" has no number")
+}
+
+fn is_counted(symbols: Int, size: Size, height: Size, edges: Edges) -> Bool {
+  lost = if edges is :open { 2 } else { 0 }
+  free: Chart = List.filled_by(height, down => List<u8?>.filled(size - down * lost, none))
+  count = unchanging(symbols).count_starting_rows(free, edges) catch OutOfBudget(_) {
+    Log.line("{size} cells by {height} rows are out of budget, with {symbols} symbols and {edges}")
+    return false
+  }
+
+  count == big.Nat.from_u64(u64(symbols)).pow(size)
 }
