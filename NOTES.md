@@ -25,7 +25,7 @@
 - "Can never arise" means as the result of one step. A designer can still start from such a pattern.
 - A budget is counted in steps of work and not in time, so a search ends the same way on every machine.
 - Counting a single target's predecessors has no budget, and always runs to the end.
-- The searches for predecessors, rings and unreachable patterns reach far enough as they are, though the default budget runs out on steady rings of 35 cells under an elementary rule.
+- The searches for predecessors, rings and unreachable patterns reach far enough as they are. The default budget covers steady rings of up to 21 cells under every elementary rule, and some rules reach further.
 - If there are at most 1,024 possible rows of a ring's length, its count takes under a second, however wide the rule. The default budget covers its predecessors, whether it has any, and the still, shifting and steady rings of that length.
 - A ring can be shorter than the window, which then goes round it more than once.
 - With open edges, `step` refuses a row that's shorter than the window, since the next row would have no cells.

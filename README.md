@@ -159,7 +159,7 @@ A short ring has each row tried instead, if that's less work (src/short_rings.st
 
 Counting predecessors has no budget, and can be slow. It took 17 s for a ring of 40 cells with 8 symbols and a width of 5. A huge count also takes longer to add, so that twice the cells take four times as long: 400,000 blanks under rule 0 took 14 s.
 
-Apart from charts, two jobs can still take exponential time: finding unreachable patterns, and finding rings that shift further than the window reaches. The default budget covers an elementary rule's steady rings up to about 34 cells. These times are from bench/main.stet:
+Apart from charts, two jobs can still take exponential time: finding unreachable patterns, and finding rings that shift further than the window reaches. The default budget covers every elementary rule's steady rings of up to 21 cells, and some rules reach further. These times are from bench/main.stet:
 
 | Job | Time |
 |-|-|
@@ -200,7 +200,7 @@ proved.stet restates the main rules in terms of the calls themselves, such as `s
 
 ## What's only tested
 
-- The default budget is enough for a cuff or a puzzle. The proofs would let a search charge too much, so test/reach.stet tries the most costly ones.
+- The default budget covers what this page says it does. The proofs would let a search charge too much, so scripts try the most costly cuffs and puzzles (test/reach.stet), a sample of charts with 1,024 candidates or more (test/candidates.stet), short rings under wide rules, whose counts are timed too (test/short_rings.stet), and the steady rings and the table of charts above (test/readme.stet).
 - A small budget keeps a search short, however large the rule. test/budget.stet times that.
 - `Rule.from_function` makes the right table, places its window as described and keeps to its budget.
 - Rows and charts convert to and from text, which never reads back as another row or chart. A refusal names the right reason, row and cell.

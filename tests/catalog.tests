@@ -34,6 +34,11 @@ test "rings that shift by five cells are listed too" {
   expect rings == model.steady_rings(rule, 14)
 }
 
+// test/readme.stet checks this size under every elementary rule.
+test "all the designs of 21 cells are within the default budget" {
+  expect Rule.elementary(204).steady_rings(21).size == 99_880
+}
+
 test "any budget gives all the steady rings or none" {
   model.expect_all_or_nothing(budget => Rule.elementary(30).steady_rings(7, budget))
 }
