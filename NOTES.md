@@ -1,8 +1,5 @@
 # Notes
 
-## Open questions
-- **Which rotation should show a design whose first rotation doesn't fit the chart?** The ticket "List each ring design once" asks for the rotation that comes first in dictionary order, but a chart's clues can rule that one out. The ring `1?0` is fitted by 100 and 110, whose first rotations, 001 and 011, don't fit it. Listing those would break rule 8, and dropping them would break rule 12. So a design is shown by its first rotation *that fits*, here 100 and 110. That's the ticket's rotation whenever that one fits, as it always does if each of the chart's rows is all free or all one symbol. Is that what you want?
-
 ## Rules that must always hold
 1. Every row that I'm given as a predecessor steps to my target exactly.
 2. The count equals the length of the full list, which leaves out no predecessor and has none twice.
