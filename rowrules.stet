@@ -17,7 +17,8 @@ part src/chart, src/starting_rows, src/prices, src/candidates, src/sweep, src/li
 part src/lemmas/walks, src/lemmas/strips, src/lemmas/ranks, src/lemmas/starts, src/lemmas/shifts
 part src/lemmas/seeds, src/lemmas/turns, src/lemmas/scan, src/lemmas/designs, src/lemmas/paths
 part src/lemmas/trails, src/lemmas/columns, src/lemmas/fitting, src/lemmas/cones
-part src/lemmas/sweeps, src/lemmas/rotations, src/lemmas/listings
+part src/lemmas/candidates, src/lemmas/sweeps, src/lemmas/rotations, src/lemmas/listings
+part src/lemmas/tries
 
 import big
 import unicode

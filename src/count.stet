@@ -12,6 +12,7 @@ pub fn Rule.count_predecessors(self, target: [u8], edges: Edges) -> big.Nat fail
   claim if succeeds and result.value() == 0 { @has_no_predecessor(target, edges) }
 
   @check_row(target, edges)
+  proof @zero_means_none(target, edges)
   if edges is :ring and @rings_to_try(target.size) is some(rings) {
     return big.Nat.from_u64(u64(@count_by_trying(target, rings)))
   }
@@ -29,7 +30,6 @@ pub fn Rule.count_predecessors(self, target: [u8], edges: Edges) -> big.Nat fail
     total = total.add(counts[start])
   }
 
-  proof @zero_means_none(target, edges)
   total
 }
 

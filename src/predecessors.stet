@@ -38,18 +38,7 @@ pub fn Rule.predecessors(
 
   @check_row(target, edges)
   var meter = Meter.new(budget)
-  var rows = if edges is :ring and @rings_to_try(target.size) is some(rings) {
-    @try_rings(target.size, rings, :steps_to(target), limit, edit meter)
-  } else {
-    @list_predecessors(target, edges, limit, edit meter)
-  }
-
-  prove every row: Row {
-    if @leads_to(row, target, edges) and rows.size < limit { rows.has(row) }
-  } by {
-    @none_is_missing(rows, row, target, edges)
-  }
-
+  var rows = @find_predecessors(target, edges, limit, edit meter)
   rows.sort()
   rows
 }
@@ -71,6 +60,40 @@ pub fn Rule.can_reach(self, target: [u8], edges: Edges, budget: Size = default_b
 
   rows = @predecessors(target, edges, limit: 1, budget: budget)
   not rows.is_empty()
+}
+
+fn Rule.find_predecessors(
+  self,
+  target: [u8],
+  edges: Edges,
+  limit: Limit,
+  edit meter: Meter,
+) -> List<Row> fails OutOfBudget {
+  proved require @accepts(target, edges)
+  claim if succeeds { result.size == min(@predecessor_count(target, edges), limit) }
+  claim if succeeds {
+    result.all_distinct(row => row) and every row in result { @leads_to(row, target, edges) }
+  }
+
+  claim if succeeds and result.size < limit { @has_all_predecessors(result, target, edges) }
+  claim if succeeds {
+    meter.paid_since(old meter) >= result.size * (target.size + @width)
+  }
+
+  if edges is :ring and @rings_to_try(target.size) is some(count) {
+    rings = @try_rings(target.size, count, :steps_to(target), limit, edit meter)
+    proof @count_is_length(rings, target)
+    return rings
+  }
+
+  rows = @list_predecessors(target, edges, limit, edit meter)
+  prove every row: Row {
+    if @leads_to(row, target, edges) and rows.size < limit { rows.has(row) }
+  } by {
+    @none_is_missing(rows, row, target, edges)
+  }
+
+  rows
 }
 
 fn Rule.list_predecessors(
@@ -95,6 +118,8 @@ fn Rule.list_predecessors(
   claim if succeeds {
     meter.paid_since(old meter) >= result.size * (target.size + @width)
   }
+
+  claim fails == (Meter.spend failed _)
 
   // A node is compared with a border by spelling out its cells. Other edges only need its number.
   steps_per_node: Size = if edges is :border(_) { @width } else { 0 }

@@ -88,6 +88,7 @@ fn Rule.list_rings(self, size: Size, shift: Int, limit: Limit, edit meter: Meter
   }
 
   claim if succeeds { meter.paid_since(old meter) >= max(result.size, 1) * size }
+  claim fails == (Meter.spend failed _)
 
   // Each window has to give a copy of the cell that's this far round the ring from its own start.
   source = (@left - shift.floor_mod(size)).floor_mod(size)

@@ -26,19 +26,38 @@ fn Rule.try_rings(
   edit meter: Meter,
 ) -> List<Row> fails OutOfBudget {
   proved require size > 0, rings == @symbols.power(size)
+  claim if succeeds { result.size <= limit and result.all_distinct(ring => ring) }
+  claim if succeeds {
+    every ring in result { @passes(ring, size, wanted) }
+  }
+
+  claim if succeeds and result.size < limit {
+    every ring: Row {
+      if @passes(ring, size, wanted) { result.has(ring) }
+    }
+  }
+
+  claim meter.paid_since(old meter) >= Rule.nth_ring.calls.size * (@width + 1) * size
+  claim if succeeds {
+    meter.paid_since(old meter) >= max(result.size, 1) * (size + @width)
+  }
+
+  claim fails == (Meter.spend failed _)
 
   var found = List<Row>()
   for number in 0..rings {
+    invariant @are_found(found, size, wanted, number) and found.size <= min(number, limit)
+    invariant Rule.nth_ring.calls.size == number
+    invariant meter.paid_since(old meter) == number * (@width + 1) * size
+    invariant meter.paid_since(old meter) >= number * (size + @width)
+
     if found.size == limit { break }
 
-    meter.spend(@width + 1, times: size)
+    meter.spend(size)
+    meter.spend(@width, times: size)
     ring = @nth_ring(number, size)
-    passes = match wanted {
-      :steps_to(target) => @next_row(ring, :ring) == target
-      :copies(source) => @does_copy(ring, source)
-    }
-
-    if passes { found.push(ring) }
+    proof @one_more_is_tried(found, ring, wanted)
+    if @does_pass(ring, wanted) { found.push(ring) }
   }
 
   found
@@ -49,21 +68,44 @@ fn Rule.count_by_trying(self, target: [u8], rings: Size) -> Size {
   proved require @accepts(target, :ring), rings == @symbols.power(target.size)
   claim result == @predecessor_count(target, :ring)
 
+  spec var found: [Row] = []
   var count: Size = 0
   for number in 0..rings {
-    if @next_row(@nth_ring(number, target.size), :ring) == target { count += 1 }
+    invariant @are_found(found, target.size, :steps_to(target), number)
+    invariant count == found.size and count <= number
+
+    ring = @nth_ring(number, target.size)
+    proof @one_more_is_tried(found, ring, :steps_to(target))
+    if @does_pass(ring, :steps_to(target)) {
+      spec found = found + [ring]
+      count += 1
+    }
   }
 
+  proof @count_is_length(found, target)
   count
+}
+
+fn Rule.does_pass(self, ring: [u8], wanted: RingTest) -> Bool {
+  proved require @accepts(ring, :ring)
+  claim result == @passes(ring, ring.size, wanted)
+
+  match wanted {
+    :steps_to(target) => @next_row(ring, :ring) == target
+    :copies(source) => @does_copy(ring, source)
+  }
 }
 
 // Rings are numbered in the order of their strips, as the graph finds them. So a list with a limit
 // picks the same ones either way.
 fn Rule.nth_ring(self, number: Size, size: Size) -> Row {
-  proved require size > 0
+  proved require size > 0, number < @symbols.power(size)
+  claim result.size == size and are_digits(result, @symbols) and @ring_number(result) == number
 
   cells = digits_of(number, @symbols, size)
   cut = @left % size
+  proof numbering.value_of_digits(number, @symbols, size)
+  prove @as_in_strip(cells[cut..] + cells[..cut]) == cells
   cells[cut..] + cells[..cut]
 }
 

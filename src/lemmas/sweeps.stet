@@ -76,7 +76,8 @@ proof fn Sweep.ends_decide_columns(self, row: [u8]) {
   spec head = row[..@span()]
   spec tail = row[row.size - @span()..]
 
-  claim (@starts(head) and @finishes(head, tail)) == @query.ends_fit(row, @left, @right)
+  claim (@starts(head) and @finishes(head, tail))
+    == (agrees(head, @query.chart[0][..@span()]) and @query.ends_fit(row, @left, @right))
 
   (first, last) = if @query.edges is :ring { (head + tail, head + tail) } else { (head, tail) }
   offset = row.size - last.size
@@ -111,6 +112,7 @@ proof fn Sweep.fitting_is_walking(self, row: [u8]) {
   }
 
   if @query.fits(row) {
+    prove agrees(row, @query.chart[0])
     prove every at in 0..@trellis.places {
       @trellis.allows(value(row[at..at + @span() + 1], @query.rule.symbols), at)
     } by {
