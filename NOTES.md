@@ -35,6 +35,7 @@
 - Under any elementary rule, the default budget covers the count, a list of ten and whether any fits, for a cuff (96 cells by five rows, or by four if it repeats, with any edges) and for a puzzle (12 cells by up to 30 rows, with a ring or a border, repeating or not). On a ring, it covers ten designs for those too.
 - A *candidate* is a row that agrees with a chart's top row. Under any rule of width 3, for any chart of up to 96 cells by 40 rows, with any edges, repeating or not, the default budget covers the count, the list, whether any fits and a ring's designs, if there are at most 1,024 candidates.
 - For those rules and charts, it also covers whether any fits, if one of the first 1,024 candidates in dictionary order does, and a list of rows or designs whose limit is reached among those.
+- A list with a limit of up to 1,024, or `can_fit`, tries those first candidates before a costly sweep. If they don't settle it, that work is still paid for, and adds at most a 32nd to the price of a sweep that's beyond the default budget.
 - Two rings are the same design if one is a rotation of the other. A mirror image is another design, unless it's also a rotation.
 - `starting_rows` lists each design once if it's given `distinct_designs`, which is off by default. It shows the first of the design's rotations, in dictionary order, that fits the chart. The list is in dictionary order of the rows shown, and a limit counts designs from its start.
 - `distinct_designs` works whether or not the chart repeats. With a border or open edges it's refused, whatever the budget. If the chart is also at fault, the refusal names that.

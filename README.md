@@ -189,7 +189,7 @@ These hold whether or not there's an answer:
 
 - Every search ends. It has just the budget that you gave it, and fails with `OutOfBudget` exactly when that runs out.
 - A search's list never has more cells than its budget.
-- A search is charged for its main work: passes over the table, comparisons with a border, predecessors built, rings guessed and sets of patterns extended. For a chart, that's rows stepped, columns compared, links followed, counts added and designs worked out.
+- A search is charged for its main work: passes over the table, comparisons with a border, predecessors built, rings guessed or tried, and sets of patterns extended. For a chart, that's rows stepped, columns compared, links followed, counts added and designs worked out.
 - A chart search refuses exactly the charts that make no sense, and `distinct_designs` on anything but a ring, whatever its budget.
 - `Rule.new` accepts exactly the rules that make sense, and places the window as described. `Rule.elementary` makes the table that the number stands for.
 - No call panics, if your limit is at least 1 and your size and budget aren't negative, though one can run out of memory. That isn't proved of `Rule.from_function`, which runs your code.

@@ -21,8 +21,8 @@ fn Query.is_cheaper_to_try(self, span: Size) -> Bool {
 }
 
 // Whether a short list should look among the first few candidates before it pays for a sweep.
-// That's wasted if they don't fill it, so it may only add a sliver to the sweep's price, and less
-// still if it could push the sweep past the default budget.
+// That's wasted if they don't fill it, so it may only add a sliver to the sweep's price. The sliver
+// is thinnest for a sweep that the default budget might just cover.
 fn Query.should_try_a_few_first(self, span: Size) -> Bool {
   proved require span <= @size()
 
@@ -57,4 +57,26 @@ fn Query.head_price(self, span: Size) -> F64 {
 fn Query.ends_price(self, cells: F64, columns: F64) -> F64 {
   steps = F64(@steps())
   cells + steps * F64(@rule.width) * (cells + 1.0) + (steps + 1.0) * columns
+}
+
+test "the prices are what a search pays" {
+  (rule, edges) = (Rule.elementary(204), each(Edges.ring, :border(0)))
+  chart = List.filled(each(1..=3), List<u8?>.filled(16, none))
+  query = Query.new(rule, chart, edges, repeats: each(false, true))
+  span = query.sweep_span() else panic("these charts are wide")
+
+  var trying = Meter.new(default_budget), listing = Listing { limit: 1, distinct_designs: false }
+  query.list_by_trying(edit listing, edit trying)
+  expect F64(default_budget - trying.steps_left) == query.candidate_price()
+
+  var sweeping = Meter.new(default_budget)
+  sweep = query.sweep(span, edit sweeping)
+  expect F64(default_budget - sweeping.steps_left) == query.trellis_price(span)
+
+  if edges is :ring {
+    var head = Meter.new(default_budget)
+    ends = sweep.tails_for(List.filled(span, u8(0)), edit head)
+    _ = sweep.trellis.capped_counts(ends, no_limit, edit head)
+    expect F64(default_budget - head.steps_left) == query.head_price(span)
+  }
 }

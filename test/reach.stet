@@ -24,6 +24,9 @@ fn main() -> u8 {
   is_right = check(16, 5, :ring, false) and check(17, 5, :ring, false) and is_right
 
   is_right = check_few_designs() and is_right
+
+  // Sweeping these takes much of the budget, so there's little to spare for trying rows first.
+  is_right = check_late_row(19_000, 2, :ring) and check_late_row(20, 9, :border(0)) and is_right
   for height in 1..=40 {
     is_right = check_first_rows(height, :ring) and check_first_rows(height, :border(0)) and is_right
   }
@@ -81,6 +84,19 @@ fn check_first_rows(height: Size, edges: Edges) -> Bool {
       == List.filled_by(10, number => parse_row(number.to_radix(2, 96)))
   if not is_right {
     Log.line("wrong first rows at a height of {height}, with {edges}")
+  }
+
+  is_right
+}
+
+// The first row that fits this chart has 2,048 candidates before it.
+fn check_late_row(size: Size, height: Size, edges: Edges) -> Bool {
+  var chart: Chart = List.filled(height, List<u8?>.filled(size, none))
+  chart[height - 1][size - 12] = 1
+  is_right = Rule.elementary(204).starting_rows(chart, edges, limit: 1)
+    == [parse_row(2048.to_radix(2, size))]
+  if not is_right {
+    Log.line("wrong first row for {size} by {height}, with {edges}")
   }
 
   is_right

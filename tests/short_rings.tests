@@ -1,5 +1,6 @@
 // Rings that have few possible rows, under rules with far too many windows to link up.
 import rowrules { Row, Rule, SteadyRing, parse_row }
+import ./model
 
 fn rows(text: Str) -> List<Row> { text.words().map(row => parse_row(row)) }
 
@@ -20,6 +21,12 @@ test "so is a ring of two cells under a rule of 8 symbols" {
   rule = unchanging(8, 5)
   expect rule.predecessors([0, 0], :ring) == [[0, 0]]
   expect rule.still_rings(2).size == 64
+}
+
+test "any budget gives a short ring's whole answer or none of it" {
+  rule = unchanging(2, 13)
+  model.expect_all_or_nothing(budget => rule.predecessors([0, 1, 1], :ring, budget: budget))
+  model.expect_all_or_nothing(budget => rule.steady_rings(3, budget))
 }
 
 // Eight steps of rule 110, as one rule of width 17.
