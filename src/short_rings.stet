@@ -71,6 +71,7 @@ fn Rule.count_by_trying(self, target: [u8], rings: Size) -> Size {
   spec var found: [Row] = []
   var count: Size = 0
   for number in 0..rings {
+    // The count is the length of the list that a search would have made by now.
     invariant @are_found(found, target.size, :steps_to(target), number)
     invariant count == found.size and count <= number
 
@@ -105,7 +106,6 @@ fn Rule.nth_ring(self, number: Size, size: Size) -> Row {
   cells = digits_of(number, @symbols, size)
   cut = @left % size
   proof numbering.value_of_digits(number, @symbols, size)
-  prove @as_in_strip(cells[cut..] + cells[..cut]) == cells
   cells[cut..] + cells[..cut]
 }
 

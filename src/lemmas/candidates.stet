@@ -70,7 +70,6 @@ proof fn fillings_miss_none(given: [u8?], row: Int, number: Int, base: SymbolCou
 
   last = given.last() else return
   front = given[..given.size - 1]
-  prove agrees(digits(row / base, base, front.size), front)
   prove if last is some(symbol) { row % base == symbol }
   fillings_miss_none(front, row / base, if last is none { number / base } else { number }, base)
 }
@@ -116,7 +115,6 @@ proof fn Query.candidate_is_next(self, number: Int) {
   claim so_far == earlier + if @fits(row) { 1 } else { 0 }
   claim if number + 1 == fillings(@chart[0], @rule.symbols) { so_far == @fit_count() }
 
-  prove @rule.accepts_chart_row(@chart, 0, @edges)
   filling_has_its_value(@chart[0], number, @rule.symbols)
   numbering.digits_of_value(row, @rule.symbols)
   fillings_rise(@chart[0], number, @rule.symbols)

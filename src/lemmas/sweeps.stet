@@ -112,7 +112,6 @@ proof fn Sweep.fitting_is_walking(self, row: [u8]) {
   }
 
   if @query.fits(row) {
-    prove agrees(row, @query.chart[0])
     prove every at in 0..@trellis.places {
       @trellis.allows(value(row[at..at + @span() + 1], @query.rule.symbols), at)
     } by {

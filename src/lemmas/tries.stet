@@ -35,13 +35,9 @@ proof fn Rule.numbers_differ(self, a: [u8], b: [u8]) {
   require a.size == b.size, are_digits(a, @symbols), are_digits(b, @symbols)
   claim a == b or @ring_number(a) != @ring_number(b)
 
+  // Each number gives back its ring's cells.
   numbering.digits_of_value(@as_in_strip(a), @symbols)
   numbering.digits_of_value(@as_in_strip(b), @symbols)
-  if a.size > 0 {
-    cut = @left % a.size
-    prove a == @as_in_strip(a)[cut..] + @as_in_strip(a)[..cut]
-    prove b == @as_in_strip(b)[cut..] + @as_in_strip(b)[..cut]
-  }
 }
 
 proof fn Rule.one_more_is_tried(self, found: [Row], ring: Row, wanted: RingTest) {
@@ -91,7 +87,6 @@ proof fn Rule.rank_is_taken(self, rows: [Row], target: [u8], strip: [u8], spelle
     @rank_below_is_taken(rows, target, strip, spelled, @symbols, rank)
   } else {
     @walk_is_predecessor(strip, target, :ring)
-    prove rows.has(@inside(strip, :ring))
   }
 }
 
@@ -122,8 +117,6 @@ proof fn Rule.rank_below_is_taken(
   } else {
     symbol = u8(bound - 1)
     @link_extends_walk(strip, target[..spelled], symbol)
-    prove @yields(strip + [symbol], target[..spelled + 1])
-    @ranks_nest(strip + [symbol], target, spelled + 1, :at_node(start))
     @rank_is_taken(rows, target, strip + [symbol], spelled + 1, rank)
   }
 }
