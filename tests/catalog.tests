@@ -1,5 +1,6 @@
 import rowrules { BadRow, OutOfBudget, Rule, SteadyRing }
-import ./model { Sketch }
+import ./helpers { Sketch }
+import ./model
 
 test "on a road of four cells, cars drive right and a jam's gap moves left" {
   expect Rule.elementary(184).steady_rings(4) == [
@@ -40,7 +41,7 @@ test "all the designs of 21 cells are within the default budget" {
 }
 
 test "any budget gives all the steady rings or none" {
-  model.expect_all_or_nothing(budget => Rule.elementary(30).steady_rings(7, budget))
+  helpers.expect_all_or_nothing(budget => Rule.elementary(30).steady_rings(7, budget))
 }
 
 test "all the shifts share one budget" {

@@ -1,7 +1,8 @@
 import big
 import random
 import rowrules { BadChart, Chart, Edges, OutOfBudget, Row, Rule, format_row, parse_row }
-import ./model { Sketch, chart, free_rows }
+import ./helpers { Sketch, chart, free_rows, parse_rows }
+import ./model
 
 // Asks all three questions, and a ring's designs, and expects each to agree with the full list.
 fn expect_rows(rule: Rule, given: Chart, edges: Edges, repeats: Bool, rows: [Row]) {
@@ -18,7 +19,7 @@ fn expect_rows(rule: Rule, given: Chart, edges: Edges, repeats: Bool, rows: [Row
 }
 
 fn expect_fits(rule: Rule, text: Str, edges: Edges, rows: Str, repeats: Bool = false) {
-  expect_rows(rule, chart(text), edges, repeats, rows.words().list().map(row => parse_row(row)))
+  expect_rows(rule, chart(text), edges, repeats, parse_rows(rows))
 }
 
 test "a chart's cells can be given or free, in any row" {
@@ -139,8 +140,8 @@ test "so are those of a tall chart with a clue in its last row" {
 test "a long chart that only gives its second row has that row's predecessors" (sketch: Sketch) {
   rule = sketch.rule()
   var rng = random.new(sketch.seed)
-  start = model.random_row(rule, 60, edit rng)
-  for edges in model.all_edges {
+  start = helpers.random_row(rule, 60, edit rng)
+  for edges in helpers.all_edges {
     target = rule.step(start, edges)
     given = free_rows(60, 1) + [target.map(cell => some(cell))]
     expect rule.count_starting_rows(given, edges) == rule.count_predecessors(target, edges)
@@ -202,9 +203,9 @@ fn expect_as_in_model(
   edit rng: random.Rng,
   is_top_free: Bool = false,
 ) {
-  for edges in model.all_edges {
-    start = model.random_row(rule, size, edit rng)
-    var given = model.chart_from(rule, start, edges, height, 1 + rng.below(8), edit rng)
+  for edges in helpers.all_edges {
+    start = helpers.random_row(rule, size, edit rng)
+    var given = helpers.chart_from(rule, start, edges, height, 1 + rng.below(8), edit rng)
     if is_top_free { given[0] = free_rows(size, 1)[0] }
 
     // One clue is drawn by itself, so that sometimes nothing fits.
@@ -223,9 +224,9 @@ test "any budget gives a chart's whole answer or none of it" {
   rule = Rule.elementary(110)
   given = chart(each("??/?1/??", "?????/?1???"))  // The first is tried, and the second is swept.
   edges = each(Edges.ring, :border(1))
-  model.expect_all_or_nothing(budget => rule.count_starting_rows(given, edges, budget: budget))
-  model.expect_all_or_nothing(budget => rule.starting_rows(given, edges, budget: budget))
-  model.expect_all_or_nothing(budget => rule.can_fit(given, edges, budget: budget))
+  helpers.expect_all_or_nothing(budget => rule.count_starting_rows(given, edges, budget: budget))
+  helpers.expect_all_or_nothing(budget => rule.starting_rows(given, edges, budget: budget))
+  helpers.expect_all_or_nothing(budget => rule.can_fit(given, edges, budget: budget))
 }
 
 fn expect_refused(given: Chart, edges: Edges, reason: BadChart, repeats: Bool = false) {

@@ -1,10 +1,11 @@
 import big
 import rowrules { Rule }
-import ./model { Sketch }
+import ./helpers { Sketch }
+import ./model
 
 test "every short row's count agrees with the model" (sketch: Sketch) {
   rule = sketch.rule()
-  for edges in model.all_edges {
+  for edges in helpers.all_edges {
     for size in 1..=3 {
       for target, rows in model.predecessors_by_target(rule, size, edges) {
         expect rule.count_predecessors(target, edges).to_u64() == u64(rows.size)

@@ -1,6 +1,6 @@
 // charts.tests also compares each of its rings' designs with the model's.
 import rowrules { BadChart, Chart, Edges, Limit, OutOfBudget, Rule, format_row }
-import ./model { chart, free_rows }
+import ./helpers { chart, free_rows }
 
 // Returns a ring's designs, with spaces between them.
 fn designs(
@@ -82,7 +82,7 @@ test "a search for designs stops when it has enough, however wide the ring" {
 test "any budget gives all of a chart's designs or none of them" {
   rule = Rule.elementary(110)
   given = chart(each("??/??/??", "?????/?1???"))  // The first is tried, and the second is swept.
-  model.expect_all_or_nothing(budget => designs(rule, given, budget: budget))
+  helpers.expect_all_or_nothing(budget => designs(rule, given, budget: budget))
 }
 
 test "only a ring has designs, whatever the budget" {

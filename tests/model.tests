@@ -1,21 +1,6 @@
-// A slow, plain version of the package, written from SPEC.md. It has no graph, and uses nothing of
-// a Rule but its fields.
-import random
-import rowrules { Chart, Edges, OutOfBudget, Row, Rule, SteadyRing }
-
-// What a generated test draws in order to make a rule.
-pub data Sketch { symbols: FewSymbols, width: ShortWidth, seed: u64 }
-
-pub type FewSymbols = Int where 2 <= it <= 3
-pub type ShortWidth = Int where 1 <= it <= 4
-
-pub fn Sketch.rule(self) -> Rule {
-  var rng = random.new(@seed)
-  table = List.filled_by(@symbols.pow(@width), _ => u8(rng.below(@symbols)))
-  Rule.new(@symbols, @width, table, rng.below(@width))
-}
-
-pub const all_edges: List<Edges> = [:open, :ring, :border(0), :border(1)]
+// A slow, plain version of the package, written from SPEC.md. It has no graph, and calls none of
+// the package's functions, so that no slip can be in both. It only reads a Rule's fields.
+import rowrules { Chart, Edges, Row, Rule, SteadyRing }
 
 // Returns every row of this size, in dictionary order.
 pub fn all_rows(symbols: Int, size: Int) -> List<Row> {
@@ -56,26 +41,6 @@ pub fn predecessors_by_target(rule: Rule, size: Int, edges: Edges) -> Map<Row, L
   }
 
   found
-}
-
-// Whether `chosen` has as many of `rows` as the limit allows, in the same order, and nothing else.
-pub fn is_selection(chosen: [Row], rows: [Row], limit: Int) -> Bool {
-  chosen.size == min(rows.size, limit) and chosen == rows.filter(row => chosen.has(row))
-}
-
-// Raises a search's budget from 0. It has to report each one as used up, until it gives the same
-// answer as it does with plenty.
-pub fn expect_all_or_nothing<T: Equal, E>(search: fn(Size) -> T fails E | OutOfBudget) {
-  whole = search(rowrules.default_budget)
-  for budget in 0..=rowrules.default_budget {
-    answer = search(budget) catch OutOfBudget(failure) {
-      expect failure.budget == budget
-      continue
-    }
-
-    expect budget > 0 and answer == whole
-    return
-  }
 }
 
 // Returns an empty list if every pattern of up to `up_to` cells has a predecessor.
@@ -140,34 +105,4 @@ pub fn one_per_design(rings: [Row]) -> List<Row> {
 
 pub fn rotations(ring: [u8]) -> List<Row> {
   List.filled_by(ring.size, shift => turned(ring, shift))
-}
-
-// Returns a chart of what follows from a row, with about one cell in `sparseness` given. It has
-// fewer rows than `height` if open edges leave no cells for more.
-pub fn chart_from(
-  rule: Rule,
-  start: [u8],
-  edges: Edges,
-  height: Int,
-  sparseness: Int,
-  edit rng: random.Rng,
-) -> Chart {
-  var chart = Chart(), row = copy start
-  while chart.size < height and not row.is_empty() {
-    chart.push(row.map(cell => if rng.below(sparseness) == 0 { cell } else { none }))
-    row = step(rule, row, edges)
-  }
-
-  chart
-}
-
-pub fn random_row(rule: Rule, size: Int, edit rng: random.Rng) -> Row {
-  List.filled_by(size, _ => u8(rng.below(rule.symbols)))
-}
-
-// Reads a chart that has a slash for each line break.
-pub fn chart(text: Str) -> Chart { rowrules.parse_chart(text.replace("/", "\n")) }
-
-pub fn free_rows(size: Int, height: Int) -> Chart {
-  List.filled(height, List<u8?>.filled(size, none))
 }

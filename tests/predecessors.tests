@@ -1,6 +1,7 @@
 import random
 import rowrules { OutOfBudget, Rule }
-import ./model { Sketch }
+import ./helpers { Sketch }
+import ./model
 
 test "every short row's predecessors agree with the model" (sketch: Sketch) {
   for size in 1..=3 { expect_as_in_model(sketch.rule(), size) }
@@ -11,18 +12,18 @@ test "every elementary rule's predecessors agree with the model" {
 }
 
 fn expect_as_in_model(rule: Rule, size: Int) {
-  for edges in model.all_edges {
+  for edges in helpers.all_edges {
     for target, rows in model.predecessors_by_target(rule, size, edges) {
       expect rule.predecessors(target, edges) == rows
       expect rule.can_reach(target, edges) == (rows.size > 0)
-      expect model.is_selection(rule.predecessors(target, edges, limit: 3), rows, 3)
+      expect helpers.is_selection(rule.predecessors(target, edges, limit: 3), rows, 3)
     }
   }
 }
 
 test "a few predecessors of a long row are found, though there are far too many to list" {
   rule = Rule.elementary(110)
-  edges = each(model.all_edges)
+  edges = each(helpers.all_edges)
   var rng = random.new(1)
   target = rule.step(List.filled_by(20_000, _ => u8(rng.below(2))), edges)
 
@@ -45,8 +46,8 @@ test "all 256 symbols can be used" {
 
 test "any budget gives the whole list or none of it" {
   rule = Rule.elementary(110)
-  edges = each(model.all_edges)
-  model.expect_all_or_nothing(budget => rule.predecessors([1, 1, 1, 1], edges, budget: budget))
+  edges = each(helpers.all_edges)
+  helpers.expect_all_or_nothing(budget => rule.predecessors([1, 1, 1, 1], edges, budget: budget))
 }
 
 test "the rows that are written count against the budget" {

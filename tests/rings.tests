@@ -1,5 +1,6 @@
 import rowrules { BadRow, OutOfBudget, Rule }
-import ./model { Sketch }
+import ./helpers { Sketch }
+import ./model
 
 test "under majority rule, a ring is still unless it has a lone cell" {
   expect Rule.elementary(232).still_rings(4)
@@ -29,7 +30,7 @@ test "the most extreme shifts go round the ring like any other" {
 fn expect_as_in_model(rule: Rule, size: Size, shift: Int) {
   rings = model.shifting_rings(rule, size, shift)
   expect rule.shifting_rings(size, shift) == rings
-  expect model.is_selection(rule.shifting_rings(size, shift, limit: 2), rings, 2)
+  expect helpers.is_selection(rule.shifting_rings(size, shift, limit: 2), rings, 2)
 }
 
 test "long still rings are found without trying every ring" {
@@ -46,13 +47,13 @@ test "a search that takes thousands of guesses lists every ring" {
 
 test "any budget gives all the rings or none" {
   shift = each(0..7)
-  model.expect_all_or_nothing(
+  helpers.expect_all_or_nothing(
     budget => Rule.elementary(30).shifting_rings(7, shift, budget: budget)
   )
 }
 
 test "the search for still rings keeps to its budget too" {
-  model.expect_all_or_nothing(budget => Rule.elementary(232).still_rings(6, budget: budget))
+  helpers.expect_all_or_nothing(budget => Rule.elementary(232).still_rings(6, budget: budget))
 }
 
 test "a ring that's too large for memory just runs out of budget" {

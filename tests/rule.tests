@@ -1,5 +1,6 @@
 import rowrules { BadRule, OutOfBudget, Rule }
-import ./model { Sketch }
+import ./helpers { Sketch }
+import ./model
 
 test "a Wolfram number's lowest bit is for the window 000" {
   expect Rule.elementary(110).table == [0, 1, 1, 1, 0, 1, 1, 0]
@@ -22,7 +23,7 @@ test "a step agrees with the model, even on rows that are shorter than the windo
   sketch: Sketch,
 ) {
   rule = sketch.rule()
-  for edges in model.all_edges {
+  for edges in helpers.all_edges {
     for size in (if edges is :open { rule.width } else { 1 })..=5 {
       for row in model.all_rows(rule.symbols, size) {
         expect rule.step(row, edges) == model.step(rule, row, edges)
@@ -43,7 +44,7 @@ test "a rule that makes no sense is refused" {
 
 test "a row that the rule can't step is refused" {
   rule = Rule.elementary(30)
-  expect rule.step([], each(model.all_edges)) fails :too_short
+  expect rule.step([], each(helpers.all_edges)) fails :too_short
   expect rule.step([0, 1], :open) fails :too_short
   expect rule.step([0, 1, 2], :ring) fails :unknown_symbol_at(2)
   expect rule.step([0, 1, 1], :border(2)) fails :unknown_border

@@ -1,8 +1,6 @@
 // Rings that have few possible rows, under rules with far too many windows to link up.
-import rowrules { Row, Rule, SteadyRing, parse_row }
-import ./model
-
-fn rows(text: Str) -> List<Row> { text.words().map(row => parse_row(row)) }
+import rowrules { Rule, SteadyRing }
+import ./helpers { parse_rows }
 
 // Returns the centered rule that leaves each cell as it is.
 fn unchanging(symbols: Int, width: Int) -> Rule {
@@ -13,7 +11,7 @@ test "a ring of four cells is solved under a rule of width 13" {
   rule = unchanging(2, 13)
   expect rule.predecessors([0; 4], :ring) == [[0, 0, 0, 0]]
   expect rule.still_rings(4).size == 16
-  expect rule.shifting_rings(4, 2) == rows("0000 0101 1010 1111")
+  expect rule.shifting_rings(4, 2) == parse_rows("0000 0101 1010 1111")
   expect rule.steady_rings(4).size == 6
 }
 
@@ -25,8 +23,8 @@ test "so is a ring of two cells under a rule of 8 symbols" {
 
 test "any budget gives a short ring's whole answer or none of it" {
   rule = unchanging(2, 13)
-  model.expect_all_or_nothing(budget => rule.predecessors([0, 1, 1], :ring, budget: budget))
-  model.expect_all_or_nothing(budget => rule.steady_rings(3, budget))
+  helpers.expect_all_or_nothing(budget => rule.predecessors([0, 1, 1], :ring, budget: budget))
+  helpers.expect_all_or_nothing(budget => rule.steady_rings(3, budget))
 }
 
 // Eight steps of rule 110, as one rule of width 17.
@@ -45,13 +43,13 @@ fn eight_steps() -> Rule {
 
 test "several steps can be taken as one wide rule" {
   rule = eight_steps()
-  expect rule.predecessors([0; 4], :ring) == rows("0000 0101 1010 1111")
-  expect rule.predecessors([0, 1, 1, 1], :ring) == rows("0001 0111 1100")
+  expect rule.predecessors([0; 4], :ring) == parse_rows("0000 0101 1010 1111")
+  expect rule.predecessors([0, 1, 1, 1], :ring) == parse_rows("0001 0111 1100")
   expect rule.count_predecessors([0; 4], :ring).to_u64() == 4
   expect rule.count_predecessors([0, 1, 1, 1], :ring).to_u64() == 3
   expect rule.count_predecessors([0; 10], :ring).to_u64() == 104
   expect not rule.can_reach([0, 1, 0, 1], :ring)
-  expect rule.still_rings(4) == rows("0000 0111 1011 1101 1110")
+  expect rule.still_rings(4) == parse_rows("0000 0111 1011 1101 1110")
   expect rule.steady_rings(4) == [
     SteadyRing { cells: [0, 0, 0, 0], shift: 0, period: 1 },
     SteadyRing { cells: [0, 1, 1, 1], shift: 0, period: 4 },

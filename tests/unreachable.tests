@@ -1,6 +1,7 @@
 import random
 import rowrules { OutOfBudget, Rule }
-import ./model { Sketch }
+import ./helpers { Sketch }
+import ./model
 
 test "rule 110 can never make 01010" {
   expect Rule.elementary(110).shortest_unreachable() == [[0, 1, 0, 1, 0]]
@@ -36,7 +37,7 @@ fn expect_as_in_model(rule: Rule, up_to: Int) {
   expect patterns.filter(pattern => pattern.size <= up_to)
     == model.shortest_unreachable(rule, up_to)
   expect patterns.all(pattern => rule.count_predecessors(pattern, :open).is_zero())
-  expect model.is_selection(rule.shortest_unreachable(limit: 2), patterns, 2)
+  expect helpers.is_selection(rule.shortest_unreachable(limit: 2), patterns, 2)
 }
 
 test "cells that a rule ignores change nothing, though its graph then has 256 nodes" {
@@ -51,7 +52,7 @@ test "a symbol that the table never gives is unreachable by itself" {
 
 test "any budget gives the whole answer or none, whether or not everything can be reached" {
   rule = Rule.elementary(each(30, 37, 110))
-  model.expect_all_or_nothing(budget => rule.shortest_unreachable(budget: budget))
+  helpers.expect_all_or_nothing(budget => rule.shortest_unreachable(budget: budget))
 }
 
 test "a rule that's too hard for the budget gets no verdict" {
