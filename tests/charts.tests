@@ -165,6 +165,15 @@ test "a count that needs more than 64 bits is exact, and pays for its length" {
   expect rule.count_starting_rows(blank, edges, budget: 200_000).to_u64() == 1
 }
 
+test "symbols that go round in threes repeat after three rows, and not after two" {
+  rule = Rule.new(3, 1, [1, 2, 0])
+  count = rule.count_starting_rows(free_rows(50, 3), :ring, repeats: true)
+  expect "{count}" == "717897987691852588770249"
+  expect rule.count_starting_rows(free_rows(50, 2), :ring, repeats: true).is_zero()
+  expect rule.starting_rows(chart("??/??/??"), :ring, repeats: true, distinct_designs: true)
+    == parse_rows("00 01 02 11 12 22")
+}
+
 type Height = Int where 1 <= it <= 5
 
 test "any short chart's starting rows agree with the model" (sketch: Sketch, height: Height) {
@@ -256,4 +265,10 @@ test "a chart that makes no sense is refused, whatever the budget" {
   expect_refused(chart("?"), :border(2), :unknown_border)
   expect_refused(chart("????/??"), :open, :repeats_with_open_edges, repeats: true)
   expect "{BadChart.unknown_symbol_at(0, 2)}" == "cell 2 of row 0 has an unknown symbol"
+}
+
+test "a chart with several faults is refused for the first, with its rows before its edges" {
+  expect_refused(chart("?2/???"), :border(2), :unknown_symbol_at(0, 1))
+  expect_refused(chart("??/2??"), :border(2), :wrong_length(1))
+  expect_refused(chart("???/???"), :open, :wrong_length(1), repeats: true)
 }

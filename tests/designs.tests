@@ -104,3 +104,14 @@ test "only a ring has designs, whatever the budget" {
   ) fails BadChart.unknown_symbol_at(0, 1)
   expect "{BadChart.designs_without_ring}" == "only a ring can be listed with distinct designs"
 }
+
+test "edges that make no sense are named before the lack of a ring" {
+  (rule, given) = (Rule.elementary(110), chart("???"))
+  expect rule.starting_rows(given, :border(2), distinct_designs: true) fails BadChart.unknown_border
+  expect rule.starting_rows(
+    given,
+    :open,
+    repeats: true,
+    distinct_designs: true,
+  ) fails BadChart.repeats_with_open_edges
+}

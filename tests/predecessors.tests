@@ -1,6 +1,6 @@
 import random
 import rowrules { OutOfBudget, Rule }
-import ./helpers { Sketch }
+import ./helpers { Sketch, parse_rows }
 import ./model
 
 test "every short row's predecessors agree with the model" (sketch: Sketch) {
@@ -19,6 +19,12 @@ fn expect_as_in_model(rule: Rule, size: Int) {
       expect helpers.is_selection(rule.predecessors(target, edges, limit: 3), rows, 3)
     }
   }
+}
+
+test "a limit always picks the same predecessors" {
+  rule = Rule.elementary(0)
+  expect rule.predecessors([0; 4], :ring, limit: 3) == parse_rows("0000 0010 0100")
+  expect rule.predecessors([0; 4], :border(0), limit: 3) == parse_rows("0000 0001 0010")
 }
 
 test "a few predecessors of a long row are found, though there are far too many to list" {

@@ -1,5 +1,5 @@
 import rowrules { BadRow, OutOfBudget, Rule }
-import ./helpers { Sketch }
+import ./helpers { Sketch, parse_rows }
 import ./model
 
 test "under majority rule, a ring is still unless it has a lone cell" {
@@ -31,6 +31,10 @@ fn expect_as_in_model(rule: Rule, size: Size, shift: Int) {
   rings = model.shifting_rings(rule, size, shift)
   expect rule.shifting_rings(size, shift) == rings
   expect helpers.is_selection(rule.shifting_rings(size, shift, limit: 2), rings, 2)
+}
+
+test "a limit always picks the same rings" {
+  expect Rule.elementary(204).still_rings(4, limit: 3) == parse_rows("0000 0010 0100")
 }
 
 test "long still rings are found without trying every ring" {

@@ -42,6 +42,19 @@ test "a rule that makes no sense is refused" {
   expect Rule.new(2, 1, [0, 1], left: each(-1, 1)) fails :cell_outside_window
 }
 
+fn refusal(symbols: Int, width: Int, table: [u8], left: Int? = none) -> Text? {
+  _ = Rule.new(symbols, width, table, left) catch e { return "{e}" }
+  none
+}
+
+test "a refused rule prints its reason" {
+  expect refusal(1, 1, [0]) == "a rule has 2 to 256 symbols, not 1"
+  expect refusal(2, 0, [0]) == "a window has at least one cell, not 0"
+  expect refusal(2, 2, [0, 1, 0]) == "the table has 3 entries, which isn't one for each window"
+  expect refusal(2, 1, [0, 2]) == "entry 1 of the table isn't one of the rule's symbols"
+  expect refusal(2, 1, [0, 1], left: 1) == "a window has to include the cell that it decides"
+}
+
 test "a row that the rule can't step is refused" {
   rule = Rule.elementary(30)
   expect rule.step([], each(helpers.all_edges)) fails :too_short

@@ -69,6 +69,20 @@ test "a row is refused at the first cell whose character would join the one befo
   expect format_row([1, 0, 0], "\u{1F1EB}.") fails :joins_previous_at(2)
 }
 
+test "a row with two faults is refused for the first, and says which" {
+  (row, reason) = each(
+    ("103", "cell 1 has a character that would join the one before it"),
+    ("310", "cell 0 has an unknown symbol"),
+  )
+  expect (format_row(parse_row(row), "{tone}👍👍{tone}") catch e { "{e}" }) == reason
+}
+
+test "a row with no cells is written, and reads back" {
+  thumbs = "{tone}👍👍{tone}"
+  expect format_row([], thumbs) == ""
+  expect parse_row("", thumbs) == []
+}
+
 test "a chart is refused at the first cell whose character would join the one before it" {
   thumbs = "👍👍{tone}"
   expect format_chart([[1, 0], [0, none]], thumbs, free: tone) fails :joins_previous_at(1, 1)

@@ -1,10 +1,16 @@
 import random
 import rowrules { OutOfBudget, Rule }
-import ./helpers { Sketch }
+import ./helpers { Sketch, parse_rows }
 import ./model
 
 test "rule 110 can never make 01010" {
   expect Rule.elementary(110).shortest_unreachable() == [[0, 1, 0, 1, 0]]
+}
+
+test "a limit always picks the same patterns" {
+  rule = Rule.elementary(22)
+  expect rule.shortest_unreachable() == parse_rows("10010101 10101001")
+  expect rule.shortest_unreachable(limit: 1) == parse_rows("10101001")
 }
 
 // These are known as the surjective elementary rules.
