@@ -1,6 +1,7 @@
 // Times each call on a large input, or until the default budget runs out.
 import random
-import rowrules { Chart, Edges, OutOfBudget, Rule }
+import rowrules { Edges, OutOfBudget, Rule }
+import /tests/samples { free_chart }
 
 fn main() {
   var rng = random.new(1)
@@ -55,7 +56,7 @@ fn main() {
     (16, 30),
     (20_000, 2),
   ] {
-    free: Chart = List.filled(height, List<u8?>.filled(size, none))
+    free = free_chart(size, height)
     for edges in [Edges.ring, Edges.border(0)] {
       report(
         "bits in the count for a chart of {size} by {height}, {edges}",

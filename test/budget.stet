@@ -1,6 +1,10 @@
 // Checks that a small budget keeps every search short, however large the rule. This times the
 // searches, and so also catches work that no claim has put a price on.
-import rowrules { Chart, Edges, OutOfBudget, Rule }
+import rowrules { Edges, OutOfBudget, Rule }
+import /tests/samples { free_chart }
+
+// At two rows, this is wide enough to be swept under each of the rules.
+const chart_size = 50
 
 type Search =
   | predecessors(Edges)
@@ -72,14 +76,15 @@ fn run(rule: Rule, search: Search, budget: Size) {
     :shifting_rings(shift) => _ = rule.shifting_rings(100, shift, budget: budget)
     :steady_rings => _ = rule.steady_rings(100, budget)
     :count_starting_rows(edges, height) => {
-      _ = rule.count_starting_rows(free_chart(height), edges, budget: budget)
+      _ = rule.count_starting_rows(free_chart(chart_size, height), edges, budget: budget)
     }
     :starting_rows(edges, height) =>
-      _ = rule.starting_rows(free_chart(height), edges, budget: budget)
-    :designs(height) =>
-      _ = rule.starting_rows(free_chart(height), :ring, budget: budget, distinct_designs: true)
+      _ = rule.starting_rows(free_chart(chart_size, height), edges, budget: budget)
+    :designs(height) => _ = rule.starting_rows(
+      free_chart(chart_size, height),
+      :ring,
+      budget: budget,
+      distinct_designs: true,
+    )
   }
 }
-
-// At two rows, this is wide enough to be swept under each of the rules.
-fn free_chart(height: Size) -> Chart { List.filled(height, List<u8?>.filled(50, none)) }

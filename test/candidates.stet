@@ -5,6 +5,7 @@
 // given cells have the last symbol, which puts the candidates as late as they can be.
 import random
 import rowrules { Chart, ChartRow, Edges, OutOfBudget, Row, Rule }
+import /tests/samples { unchanging }
 
 const few = 1024
 
@@ -24,7 +25,7 @@ fn main() -> u8 {
     (69, 1, 2),
     (256, 1, 2),
   ] {
-    rule = Rule.new(symbols, 3, List.filled_by(symbols.pow(3), n => u8(n / symbols % symbols)))
+    rule = unchanging(symbols)
     for height in List.filled_by(high - low + 1, n => low + n) + [11 + rng.below(29), 40] {
       for edges in [Edges.ring, :border(1), :open] {
         for size in [96, 1 + rng.below(96)] {

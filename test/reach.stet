@@ -4,7 +4,8 @@
 // which makes its sums the longest, and a list when its rows come last or there are none. A
 // list of designs also pays for the rotations that it passes over.
 import big
-import rowrules { Chart, Edges, Rule, parse_row }
+import rowrules { Edges, Rule, parse_row }
+import /tests/samples { free_chart, unchanging }
 
 const closed_edges: List<Edges> = [:ring, :border(0), :border(1)]
 
@@ -36,9 +37,9 @@ fn main() -> u8 {
 
 // A search that runs out of budget ends the script with its failure.
 fn check(size: Int, height: Int, edges: Edges, repeats: Bool) -> Bool {
-  rule = Rule.elementary(204)  // This leaves every row as it is.
+  rule = unchanging(2)
   lost = if edges is :open { 2 } else { 0 }
-  free: Chart = List.filled_by(height, down => List<u8?>.filled(size - down * lost, none))
+  free = free_chart(size, height, lost)
 
   var late = copy free
   for at in 0..8 { late[0][at] = 1 }
@@ -66,7 +67,7 @@ fn check(size: Int, height: Int, edges: Edges, repeats: Bool) -> Bool {
 // This cuff has too few designs to fill the list, so the search has to go through all of its rows.
 fn check_few_designs() -> Bool {
   rule = Rule.elementary(154)
-  free: Chart = List.filled(4, List<u8?>.filled(96, none))
+  free = free_chart(96, 4)
   designs = rule.starting_rows(free, :ring, repeats: true, limit: 10, distinct_designs: true)
   rotations = designs.flat_map(row => List.filled_by(96, cut => row[cut..] + row[..cut]))
   is_right = Set.of(rotations) == Set.of(rule.starting_rows(free, :ring, repeats: true))
@@ -78,7 +79,7 @@ fn check_few_designs() -> Bool {
 // Every row fits a free chart, so its first ten are the numbers 0 to 9.
 fn check_first_rows(height: Size, edges: Edges) -> Bool {
   rule = Rule.elementary(110)
-  free: Chart = List.filled(height, List<u8?>.filled(96, none))
+  free = free_chart(96, height)
   is_right = rule.can_fit(free, edges)
     and rule.starting_rows(free, edges, limit: 10)
       == List.filled_by(10, number => parse_row(number.to_radix(2, 96)))
@@ -91,10 +92,10 @@ fn check_first_rows(height: Size, edges: Edges) -> Bool {
 
 // The first row that fits this chart has 2,048 candidates before it.
 fn check_late_row(size: Size, height: Size, edges: Edges) -> Bool {
-  var chart: Chart = List.filled(height, List<u8?>.filled(size, none))
+  var chart = free_chart(size, height)
   chart[height - 1][size - 12] = 1
-  is_right = Rule.elementary(204).starting_rows(chart, edges, limit: 1)
-    == [parse_row(2048.to_radix(2, size))]
+  is_right =
+    unchanging(2).starting_rows(chart, edges, limit: 1) == [parse_row(2048.to_radix(2, size))]
   if not is_right {
     Log.line("wrong first row for {size} by {height}, with {edges}")
   }

@@ -2,7 +2,8 @@
 // The other scripts here check its promises about cuffs, puzzles, candidates and short rings.
 import big
 import io
-import rowrules { Chart, Edges, OutOfBudget, Rule }
+import rowrules { Edges, OutOfBudget, Rule }
+import /tests/samples { free_chart, unchanging }
 
 fn main() -> u8 {
   readme = io.read("README.md").into_text() else panic("README.md is text")
@@ -33,9 +34,6 @@ fn check_steady_rings(readme: Str) -> Bool {
 
   true
 }
-
-// Returns the rule of width 3 that leaves each cell as it is.
-fn unchanging(symbols: Int) -> Rule { Rule.from_function(symbols, 3, cells => cells[1]) }
 
 // A search that runs out of budget ends the script with its failure.
 fn check_long_ring(readme: Str) -> Bool {
@@ -72,8 +70,7 @@ fn number_in(entry: Str) -> Size {
 }
 
 fn is_counted(symbols: Int, size: Size, height: Size, edges: Edges) -> Bool {
-  lost = if edges is :open { 2 } else { 0 }
-  free: Chart = List.filled_by(height, down => List<u8?>.filled(size - down * lost, none))
+  free = free_chart(size, height, lost: if edges is :open { 2 } else { 0 })
   count = unchanging(symbols).count_starting_rows(free, edges) catch OutOfBudget(_) {
     Log.line("{size} cells by {height} rows are out of budget, with {symbols} symbols and {edges}")
     return false

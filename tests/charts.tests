@@ -1,8 +1,9 @@
 import big
 import random
 import rowrules { BadChart, Chart, Edges, OutOfBudget, Row, Rule, format_row, parse_row }
-import ./helpers { Sketch, chart, free_rows, parse_rows }
+import ./helpers { Sketch, chart, parse_rows }
 import ./model
+import ./samples { free_chart }
 
 // Asks all three questions, and a ring's designs, and expects each to agree with the full list.
 fn expect_rows(rule: Rule, given: Chart, edges: Edges, repeats: Bool, rows: [Row]) {
@@ -63,13 +64,13 @@ test "a puzzle has two solutions, until its last row is given" {
   expect_fits(rule, "{clues}001000000011", :ring, "010011010001")
 }
 
-fn cuff() -> Chart { free_rows(96, 4) + chart("0110????".repeat(12)) }
+fn cuff() -> Chart { free_chart(96, 4) + chart("0110????".repeat(12)) }
 
 test "a cuff's starting rows are counted, though there are far too many to try" {
   rule = Rule.elementary(110)
   expect rule.count_starting_rows(cuff(), :ring).to_u64() == 28005192317169
   expect rule.count_starting_rows(cuff(), :border(0)).to_u64() == 3025154810512
-  expect rule.count_starting_rows(free_rows(96, 4), :ring, repeats: true).to_u64() == 5
+  expect rule.count_starting_rows(free_chart(96, 4), :ring, repeats: true).to_u64() == 5
 }
 
 test "ten of a cuff's starting rows are listed, but all of them are too many to pay for" {
@@ -92,12 +93,12 @@ test "all three questions about a cuff run out of a small budget" {
 
 test "a chart whose whole top row is given is checked, though it's too tall to sweep" {
   top = "1" + "0".repeat(19)
-  expect_rows(Rule.elementary(110), chart(top) + free_rows(20, 5), :ring, false, [parse_row(top)])
+  expect_rows(Rule.elementary(110), chart(top) + free_chart(20, 5), :ring, false, [parse_row(top)])
 }
 
 test "a tall puzzle is solved if its top row has few free cells" {
   rule = Rule.elementary(110)
-  given = chart("????????0111110001") + free_rows(18, 16) + chart("111001001101111101")
+  given = chart("????????0111110001") + free_chart(18, 16) + chart("111001001101111101")
   expect rule.count_starting_rows(given, :border(0)).to_u64() == 14
   expect rule.starting_rows(given, :border(0), limit: 3).map(row => format_row(row))
     == ["000000110111110001", "000100110111110001", "000111000111110001"]
@@ -109,12 +110,12 @@ test "a tall puzzle is solved if its top row has few free cells" {
 
 test "so is a ring of 96 cells by 40 rows" {
   rule = Rule.elementary(110)
-  ten_free = chart("?".repeat(10) + "0".repeat(86)) + free_rows(96, 39)
+  ten_free = chart("?".repeat(10) + "0".repeat(86)) + free_chart(96, 39)
   expect rule.count_starting_rows(ten_free, :ring).to_u64() == 1024
   expect rule.starting_rows(ten_free, :ring).size == 1024
   expect rule.starting_rows(ten_free, :ring, distinct_designs: true).size == 513
 
-  eight_free = chart("?".repeat(8) + "0111".repeat(22)) + free_rows(96, 39)
+  eight_free = chart("?".repeat(8) + "0111".repeat(22)) + free_chart(96, 39)
   expect_rows(rule, eight_free, :ring, true, [parse_row("0111".repeat(24))])
 }
 
@@ -123,7 +124,7 @@ test "the first rows of a free chart are found, though it's too tall to sweep" {
   rule = Rule.elementary(110)
   edges = each(:ring, Edges.border(0))
   ten = model.all_rows(2, 4)[..10].map(ending => List.filled(92, u8(0)) + ending)
-  free = free_rows(96, each(9, 24, 25))
+  free = free_chart(96, each(9, 24, 25))
   expect rule.can_fit(free, edges)
   expect rule.starting_rows(free, edges, limit: 10) == ten
 }
@@ -132,7 +133,7 @@ test "so are those of a tall chart with a clue in its last row" {
   rule = Rule.elementary(110)
   edges = each(:ring, Edges.border(0))
   (height, endings) = each((12, "0001 0010 0110"), (20, "0010 0011 0101"))
-  given = free_rows(96, height - 1) + chart("?".repeat(94) + "1?")
+  given = free_chart(96, height - 1) + chart("?".repeat(94) + "1?")
   expect rule.starting_rows(given, edges, limit: 3)
     == endings.words().map(ending => parse_row("0".repeat(92) + ending))
 }
@@ -143,7 +144,7 @@ test "a long chart that only gives its second row has that row's predecessors" (
   start = helpers.random_row(rule, 60, edit rng)
   for edges in helpers.all_edges {
     target = rule.step(start, edges)
-    given = free_rows(60, 1) + [target.map(cell => some(cell))]
+    given = free_chart(60, 1) + [target.map(cell => some(cell))]
     expect rule.count_starting_rows(given, edges) == rule.count_predecessors(target, edges)
     expect rule.starting_rows(given, edges, limit: 3).all(row => rule.step(row, edges) == target)
   }
@@ -157,19 +158,19 @@ test "all 256 symbols can be used in a chart" {
 test "a count that needs more than 64 bits is exact, and pays for its length" {
   rule = Rule.elementary(30)
   edges = each(:ring, Edges.border(1))
-  expect rule.count_starting_rows(free_rows(200, 3), edges) == big.Nat.from_u64(2).pow(200)
+  expect rule.count_starting_rows(free_chart(200, 3), edges) == big.Nat.from_u64(2).pow(200)
 
   // These take as many links, but only the first has a long count.
-  (free, blank) = (free_rows(20_000, 1), chart("0".repeat(20_000)))
+  (free, blank) = (free_chart(20_000, 1), chart("0".repeat(20_000)))
   expect rule.count_starting_rows(free, edges, budget: 200_000) fails OutOfBudget { .. }
   expect rule.count_starting_rows(blank, edges, budget: 200_000).to_u64() == 1
 }
 
 test "symbols that go round in threes repeat after three rows, and not after two" {
   rule = Rule.new(3, 1, [1, 2, 0])
-  count = rule.count_starting_rows(free_rows(50, 3), :ring, repeats: true)
+  count = rule.count_starting_rows(free_chart(50, 3), :ring, repeats: true)
   expect "{count}" == "717897987691852588770249"
-  expect rule.count_starting_rows(free_rows(50, 2), :ring, repeats: true).is_zero()
+  expect rule.count_starting_rows(free_chart(50, 2), :ring, repeats: true).is_zero()
   expect rule.starting_rows(chart("??/??/??"), :ring, repeats: true, distinct_designs: true)
     == parse_rows("00 01 02 11 12 22")
 }
@@ -215,7 +216,7 @@ fn expect_as_in_model(
   for edges in helpers.all_edges {
     start = helpers.random_row(rule, size, edit rng)
     var given = helpers.chart_from(rule, start, edges, height, 1 + rng.below(8), edit rng)
-    if is_top_free { given[0] = free_rows(size, 1)[0] }
+    if is_top_free { given[0] = free_chart(size, 1)[0] }
 
     // One clue is drawn by itself, so that sometimes nothing fits.
     down = rng.below(given.size)

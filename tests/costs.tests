@@ -1,6 +1,7 @@
 // Holds each way of searching to the budget that it needs, since callers choose theirs by that.
 import rowrules { OutOfBudget, Rule, parse_row }
-import ./helpers { chart, free_rows, parse_rows }
+import ./helpers { chart, parse_rows }
+import ./samples { free_chart }
 
 // Expects a search to give this answer with this budget, and to run out with one step fewer.
 fn expect_cost<T: Equal, E>(steps: Size, answer: T, search: fn(Size) -> T fails E | OutOfBudget) {
@@ -31,6 +32,6 @@ test "the cost of a chart's designs" {
 
 test "the cost of a short list that's filled before a sweep" {
   expect_cost(3384, parse_rows("0".repeat(96)), budget => {
-    Rule.elementary(110).starting_rows(free_rows(96, 9), :ring, limit: 1, budget: budget)
+    Rule.elementary(110).starting_rows(free_chart(96, 9), :ring, limit: 1, budget: budget)
   })
 }

@@ -1,6 +1,7 @@
 // charts.tests also compares each of its rings' designs with the model's.
 import rowrules { BadChart, Chart, Edges, Limit, OutOfBudget, Rule, format_row }
-import ./helpers { chart, free_rows }
+import ./helpers { chart }
+import ./samples { free_chart }
 
 // Returns a ring's designs, with spaces between them.
 fn designs(
@@ -24,7 +25,7 @@ test "each design is listed once, but only if that's asked for" {
 }
 
 test "a limit counts designs" {
-  (rule, given) = (Rule.elementary(54), free_rows(12, 4))
+  (rule, given) = (Rule.elementary(54), free_chart(12, 4))
   ten = "000000000000 000001000001 000001000101 000001010001 000100010001 "
     + "000101000101 000111000111 000111011111 000111110111 001100110011"
   twelve = "{ten} 011101110111 011111011111"
@@ -66,7 +67,7 @@ test "if clues rule out a design's first rotation, it's shown by the first that 
 
 test "a cuff's designs are listed on the default budget, but not on a small one" {
   rule = Rule.elementary(110)
-  (four, five) = (free_rows(96, 4), free_rows(96, 5))
+  (four, five) = (free_chart(96, 4), free_chart(96, 5))
   endings = "000000 000001 000011 000101 000111 001001 001011 001101 001111 010001"
   ten = endings.words().map(ending => "0".repeat(90) + ending).join(" ")
   expect designs(rule, four, repeats: true) == "0".repeat(96) + " " + "0111".repeat(24)
@@ -76,7 +77,7 @@ test "a cuff's designs are listed on the default budget, but not on a small one"
 }
 
 test "a search for designs stops when it has enough, however wide the ring" {
-  expect designs(Rule.elementary(110), free_rows(19_000, 2), limit: 10).words().count() == 10
+  expect designs(Rule.elementary(110), free_chart(19_000, 2), limit: 10).words().count() == 10
 }
 
 test "any budget gives all of a chart's designs or none of them" {

@@ -47,10 +47,6 @@ pub fn parse_rows(text: Str) -> List<Row> { text.words().map(row => rowrules.par
 // Reads a chart that has a slash for each line break.
 pub fn chart(text: Str) -> Chart { rowrules.parse_chart(text.replace("/", "\n")) }
 
-pub fn free_rows(size: Int, height: Int) -> Chart {
-  List.filled(height, List<u8?>.filled(size, none))
-}
-
 // Whether `chosen` has as many of `rows` as the limit allows, in the same order, and nothing else.
 pub fn is_selection(chosen: [Row], rows: [Row], limit: Int) -> Bool {
   chosen.size == min(rows.size, limit) and chosen == rows.filter(row => chosen.has(row))

@@ -1,11 +1,7 @@
 // Rings that have few possible rows, under rules with far too many windows to link up.
 import rowrules { Rule, SteadyRing }
 import ./helpers { parse_rows }
-
-// Returns the centered rule that leaves each cell as it is.
-fn unchanging(symbols: Int, width: Int) -> Rule {
-  Rule.from_function(symbols, width, cells => cells[width / 2])
-}
+import ./samples { unchanging }
 
 test "a ring of four cells is solved under a rule of width 13" {
   rule = unchanging(2, 13)
