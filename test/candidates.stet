@@ -1,17 +1,29 @@
 // Checks that the default budget covers a chart's first 1,024 candidates, under any rule of width 3
-// and for any chart of up to 96 cells by 40 rows.
-//
-// The rule leaves each cell as it is, so every candidate fits unless a later row rules it out. The
-// given cells have the last symbol, which puts the candidates as late as they can be.
+// and for any chart of up to 96 cells by 40 rows. It also checks that trying those leaves enough of
+// the budget for a sweep.
 import random
-import rowrules { Chart, ChartRow, Edges, OutOfBudget, Row, Rule }
-import /tests/samples { unchanging }
+import rowrules { Chart, ChartRow, Edges, OutOfBudget, Row, Rule, parse_row }
+import /tests/samples { free_chart, unchanging }
 
 const few = 1024
 
 data Shape { size: Size, height: Size, edges: Edges, repeats: Bool }
 
 fn main() -> u8 {
+  var is_right = check_sample()
+  for height in 1..=40 {
+    is_right = check_first_rows(height, :ring) and check_first_rows(height, :border(0)) and is_right
+  }
+
+  // Sweeping these takes much of the budget, so there's little to spare for trying rows first.
+  is_right = check_late_row(19_000, 2, :ring) and check_late_row(20, 9, :border(0)) and is_right
+
+  if is_right { 0 } else { 1 }
+}
+
+// The rule leaves each cell as it is, so every candidate fits unless a later row rules it out. The
+// given cells have the last symbol, which puts the candidates as late as they can be.
+fn check_sample() -> Bool {
   var rng = random.new(1), is_right = true
 
   // The heights are those at which a sweep goes from cheap to out of reach, and the greatest.
@@ -39,7 +51,7 @@ fn main() -> u8 {
     }
   }
 
-  if is_right { 0 } else { 1 }
+  is_right
 }
 
 fn check(rule: Rule, shape: Shape, edit rng: random.Rng) -> Bool {
@@ -130,4 +142,31 @@ fn Shape.chart(self, top: ChartRow, bottom: Row? = none) -> Chart {
       if bottom is some(row) and down == @height - 1 { row[at + lost * down] } else { none }
     })
   })
+}
+
+// Every row fits a free chart, so its first ten are the numbers 0 to 9.
+fn check_first_rows(height: Size, edges: Edges) -> Bool {
+  rule = Rule.elementary(110)
+  free = free_chart(96, height)
+  is_right = rule.can_fit(free, edges)
+    and rule.starting_rows(free, edges, limit: 10)
+      == List.filled_by(10, number => parse_row(number.to_radix(2, 96)))
+  if not is_right {
+    Log.line("wrong first rows at a height of {height}, with {edges}")
+  }
+
+  is_right
+}
+
+// The first row that fits this chart has 2,048 candidates before it.
+fn check_late_row(size: Size, height: Size, edges: Edges) -> Bool {
+  var chart = free_chart(size, height)
+  chart[height - 1][size - 12] = 1
+  is_right =
+    unchanging(2).starting_rows(chart, edges, limit: 1) == [parse_row(2048.to_radix(2, size))]
+  if not is_right {
+    Log.line("wrong first row for {size} by {height}, with {edges}")
+  }
+
+  is_right
 }

@@ -4,7 +4,7 @@
 // which makes its sums the longest, and a list when its rows come last or there are none. A
 // list of designs also pays for the rotations that it passes over.
 import big
-import rowrules { Edges, Rule, parse_row }
+import rowrules { Edges, Rule }
 import /tests/samples { free_chart, unchanging }
 
 const closed_edges: List<Edges> = [:ring, :border(0), :border(1)]
@@ -25,12 +25,6 @@ fn main() -> u8 {
   is_right = check(16, 5, :ring, false) and check(17, 5, :ring, false) and is_right
 
   is_right = check_few_designs() and is_right
-
-  // Sweeping these takes much of the budget, so there's little to spare for trying rows first.
-  is_right = check_late_row(19_000, 2, :ring) and check_late_row(20, 9, :border(0)) and is_right
-  for height in 1..=40 {
-    is_right = check_first_rows(height, :ring) and check_first_rows(height, :border(0)) and is_right
-  }
 
   if is_right { 0 } else { 1 }
 }
@@ -72,33 +66,6 @@ fn check_few_designs() -> Bool {
   rotations = designs.flat_map(row => List.filled_by(96, cut => row[cut..] + row[..cut]))
   is_right = Set.of(rotations) == Set.of(rule.starting_rows(free, :ring, repeats: true))
   if not is_right { Log.line("wrong designs for a repeating cuff") }
-
-  is_right
-}
-
-// Every row fits a free chart, so its first ten are the numbers 0 to 9.
-fn check_first_rows(height: Size, edges: Edges) -> Bool {
-  rule = Rule.elementary(110)
-  free = free_chart(96, height)
-  is_right = rule.can_fit(free, edges)
-    and rule.starting_rows(free, edges, limit: 10)
-      == List.filled_by(10, number => parse_row(number.to_radix(2, 96)))
-  if not is_right {
-    Log.line("wrong first rows at a height of {height}, with {edges}")
-  }
-
-  is_right
-}
-
-// The first row that fits this chart has 2,048 candidates before it.
-fn check_late_row(size: Size, height: Size, edges: Edges) -> Bool {
-  var chart = free_chart(size, height)
-  chart[height - 1][size - 12] = 1
-  is_right =
-    unchanging(2).starting_rows(chart, edges, limit: 1) == [parse_row(2048.to_radix(2, size))]
-  if not is_right {
-    Log.line("wrong first row for {size} by {height}, with {edges}")
-  }
 
   is_right
 }

@@ -119,7 +119,7 @@ test "so is a ring of 96 cells by 40 rows" {
   expect_rows(rule, eight_free, :ring, true, [parse_row("0111".repeat(24))])
 }
 
-// test/reach.stet does this at every height up to 40.
+// test/candidates.stet does this at every height up to 40.
 test "the first rows of a free chart are found, though it's too tall to sweep" {
   rule = Rule.elementary(110)
   edges = each(:ring, Edges.border(0))
