@@ -13,7 +13,8 @@ pub module
 
 part src/rule, src/edges, src/text, src/overlap
 part src/count, src/predecessors, src/unreachable, src/rings, src/short_rings, src/catalog
-part src/chart, src/starting_rows, src/prices, src/candidates, src/sweep, src/listing, src/rotation
+part src/chart, src/starting_rows, src/plan, src/prices, src/candidates, src/sweep, src/listing
+part src/rotation
 part src/lemmas/walks, src/lemmas/strips, src/lemmas/ranks, src/lemmas/starts, src/lemmas/shifts
 part src/lemmas/seeds, src/lemmas/turns, src/lemmas/scan, src/lemmas/designs, src/lemmas/paths
 part src/lemmas/trails, src/lemmas/columns, src/lemmas/fitting, src/lemmas/cones

@@ -1,35 +1,20 @@
-// Chooses how to solve a chart, from what each way would take from the budget.
+// Says what each way of solving a chart would take from the budget, for plan.stet to choose by.
 //
-// A price is a float, since it can be far more than any budget. It never affects an answer, and nor
-// does the caller's budget affect the choice, so a larger budget never loses an answer.
+// A price is a float, since it can be far more than any budget. It never affects an answer.
 
 part of rowrules
 
-// How many of a chart's first candidates the default budget is meant to cover. README.md says for
-// which charts, and test/candidates.stet checks it.
-const few_candidates = 1024
-
-// Whether trying all the candidates costs no more than sweeping past them. Both go through the
-// heads in order, at one price for each, so trying is then also cheaper for a list that stops
-// early.
-fn Query.is_cheaper_to_try(self, span: Size) -> Bool {
-  proved require span <= @size()
-
-  candidates = F64(@rule.symbols).powi(free_cells(@chart[0]))
-  heads = F64(@rule.symbols).powi(free_cells(@chart[0][..span]))
-  candidates * @candidate_price() <= @trellis_price(span) + heads * @head_price(span)
+// What it costs to try every candidate.
+fn Query.trying_price(self) -> F64 {
+  F64(@rule.symbols).powi(free_cells(@chart[0])) * @candidate_price()
 }
 
-// Whether a short list should look among the first few candidates before it pays for a sweep.
-// That's wasted if they don't fill it, so it may only add a sliver to the sweep's price. The sliver
-// is thinnest for a sweep that the default budget might just cover.
-fn Query.should_try_a_few_first(self, span: Size) -> Bool {
+// The least that it costs to sweep past them all.
+fn Query.sweep_price(self, span: Size) -> F64 {
   proved require span <= @size()
 
-  trellis = @trellis_price(span)
-  writing_windows = F64(@rule.symbols).powi(span + 1) * F64(span + 1)
-  sliver = if trellis > F64(default_budget) { trellis / 32.0 } else { writing_windows }
-  F64(few_candidates) * @candidate_price() <= sliver
+  heads = F64(@rule.symbols).powi(free_cells(@chart[0][..span]))
+  @trellis_price(span) + heads * @head_price(span)
 }
 
 // What it costs to write a candidate and to find out whether it fits.
@@ -53,6 +38,11 @@ fn Query.head_price(self, span: Size) -> F64 {
   F64(@rule.symbols).powi(span) * (cells + @ends_price(2.0 * cells, columns: cells) + links)
 }
 
+// What it costs to write each of a sweep's windows once.
+fn Query.windows_price(self, span: Size) -> F64 {
+  F64(@rule.symbols).powi(span + 1) * F64(span + 1)
+}
+
 // What it costs to write some cells, step them, and compare some of their columns with the chart's.
 fn Query.ends_price(self, cells: F64, columns: F64) -> F64 {
   steps = F64(@steps())
@@ -63,7 +53,7 @@ test "the prices are what a search pays" {
   (rule, edges) = (Rule.elementary(204), each(Edges.ring, :border(0)))
   chart = List.filled(each(1..=3), List<u8?>.filled(16, none))
   query = Query.new(rule, chart, edges, repeats: each(false, true))
-  span = query.sweep_span() else panic("these charts are wide")
+  :sweep(span, _) = query.plan(no_limit) else panic("these charts are wide")
 
   var trying = Meter.new(default_budget), listing = Listing { limit: 1, distinct_designs: false }
   query.list_by_trying(edit listing, edit trying)

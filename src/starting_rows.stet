@@ -31,11 +31,14 @@ pub fn Rule.count_starting_rows(
   }
 
   var meter = Meter.new(budget)
-  if query.sweep_span() is some(span) { return query.sweep(span, edit meter).count(edit meter) }
-
-  var listing = Listing { limit: no_limit, distinct_designs: false }
-  query.list_by_trying(edit listing, edit meter)
-  big.Nat.from_u64(u64(listing.rows.size))
+  match query.plan(no_limit) {
+    :try_candidates => {
+      var listing = Listing { limit: no_limit, distinct_designs: false }
+      query.list_by_trying(edit listing, edit meter)
+      big.Nat.from_u64(u64(listing.rows.size))
+    }
+    :sweep(span, _) => query.sweep(span, edit meter).count(edit meter)
+  }
 }
 
 // Returns those rows, in dictionary order.
@@ -123,18 +126,21 @@ fn Query.list(self, edit listing: Listing, edit meter: Meter) fails OutOfBudget 
 
   claim fails == (Meter.spend failed _)
 
-  span = @sweep_span() else return @list_by_trying(edit listing, edit meter)
+  match @plan(listing.limit) {
+    :try_candidates => @list_by_trying(edit listing, edit meter)
+    :sweep(span, tries_first) => {
+      if tries_first {
+        var trial = copy listing
+        @list_by_trying(edit trial, edit meter, at_most: few_candidates)
+        if trial.is_full() {
+          listing = trial
+          return
+        }
+      }
 
-  if listing.limit <= few_candidates and @should_try_a_few_first(span) {
-    var trial = copy listing
-    @list_by_trying(edit trial, edit meter, at_most: few_candidates)
-    if trial.is_full() {
-      listing = trial
-      return
+      @sweep(span, edit meter).list(edit listing, edit meter)
     }
   }
-
-  @sweep(span, edit meter).list(edit listing, edit meter)
 }
 
 // Whether none of these rings is a rotation of another.

@@ -31,20 +31,20 @@ type Sweep {
     }
   }
 
-// Returns how many cells a sweep's nodes would have, or none if it's no more work to try every
-// candidate, as when a window is wider than the chart.
+// Returns how many cells a sweep's nodes would have, or none if the chart can't be swept, as when a
+// window is wider than it.
 fn Query.sweep_span(self) -> Size? {
   claim if result is some(span) { @can_sweep(span) }
 
   span = try Size.of(i128(@steps()) * (@rule.width - 1))
 
-  // A ring's sweep has to try every head with every tail.
+  // On a ring, a head and a tail are checked side by side, so the row has to hold both.
   if @size() <= if @edges is :ring { 2 * span } else { span } { return none }
 
   // No budget could pay for more windows than a list can hold.
   _ = try Size.of(try @rule.symbols.checked_pow(span + 1))
 
-  if @is_cheaper_to_try(span) { none } else { span }
+  span
 }
 
 spec fn Query.can_sweep(self, span: Size) -> Bool {
