@@ -11,7 +11,7 @@
 
 pub module
 
-part src/rule, src/edges, src/text, src/overlap
+part src/rule, src/edges, src/text, src/overlap, src/walks
 part src/count, src/predecessors, src/unreachable, src/rings, src/short_rings, src/catalog
 part src/chart, src/starting_rows, src/plan, src/prices, src/candidates, src/sweep, src/listing
 part src/rotation

@@ -33,38 +33,6 @@ pub fn Rule.count_predecessors(self, target: [u8], edges: Edges) -> big.Nat fail
   total
 }
 
-// Counts the walks from every node, working back from the last label.
-fn Rule.count_walks(self, labels: [u8], goal: Goal) -> List<big.Nat> {
-  claim @are_counts(result, labels, goal)
-
-  var counts = List.filled_by(@links.size, node => {
-    big.Nat.from_u64(if @can_finish_at(node, goal) { 1 } else { 0 })
-  })
-
-  for at, label in reverse labels {
-    invariant @are_counts(counts, labels[at..], goal)
-
-    var earlier = List<big.Nat>()
-    for node, links in @links {
-      invariant earlier.size == node
-      invariant every done in 0..node { earlier[done].value() == @walks(done, labels[at..], goal) }
-
-      var count = big.Nat.zero()
-      for symbol, link in links {
-        invariant count.value() == @walks_below(node, symbol, labels[at..], goal)
-
-        if link.label == label { count = count.add(counts[link.to]) }
-      }
-
-      earlier.push(count)
-    }
-
-    counts = earlier
-  }
-
-  counts
-}
-
 // How many walks spell `target` and suit its edges.
 pub spec fn Rule.predecessor_count(self, target: [u8], edges: Edges) -> Int {
   @walks_before(@links.size, target, edges)
@@ -79,9 +47,4 @@ spec fn Rule.walks_before(self, bound: Size, target: [u8], edges: Edges) -> Int 
   start = bound - 1
   own = if @goal(start, edges) is some(goal) { @walks(start, target, goal) } else { 0 }
   @walks_before(start, target, edges) + own
-}
-
-spec fn Rule.are_counts(self, counts: [big.Nat], labels: [u8], goal: Goal) -> Bool {
-  counts.size == @links.size
-    and every node in 0..counts.size { counts[node].value() == @walks(node, labels, goal) }
 }
