@@ -66,7 +66,7 @@ test "the prices are what a search pays" {
   if edges is :ring {
     var head = Meter.new(default_budget)
     ends = sweep.tails_for(List.filled(span, u8(0)), edit head)
-    _ = sweep.trellis.capped_counts(ends, no_limit, edit head)
+    _ = sweep.trellis.capped_crossings(ends, no_limit, edit head)
     expect F64(default_budget - head.steps_left) == query.head_price(span)
   }
 }

@@ -2,8 +2,8 @@
 //
 // Each step sees `width - 1` cells further, so a whole column of the chart is decided by one wide
 // window of the starting row. Those windows link up as a rule's own do, and each column allows only
-// some of them. So a row that fits is a walk from its first `span` cells, its *head*, to its last,
-// its *tail*. The columns whose windows reach past the row's ends are checked from those two.
+// some of them. So a row that fits is a crossing from its first `span` cells, its *head*, to its
+// last, its *tail*. The columns whose windows reach past the row's ends are checked from those two.
 
 part of rowrules
 
@@ -125,29 +125,29 @@ fn Sweep.count(self, edit meter: Meter) -> big.Nat fails OutOfBudget {
   var total = big.Nat.zero(), counts = List<big.Nat>(), ends = List<Bool>()
   for node in 0..@trellis.nodes {
     invariant total.value() == @query.fits_before(node, @span())
-    invariant counts.size == 0 or @trellis.are_counts(counts, 0, ends)
+    invariant counts.size == 0 or @trellis.are_crossing_counts(counts, 0, ends)
     invariant counts.size == 0 or @query.edges is :ring or @are_tails(ends, [])
 
     head = @cells_of(node, edit meter)
     if not @can_start_with(head, edit meter) {
-      proof @walks_from_head(node, ends)
+      proof @crossings_from_head(node, ends)
       continue
     }
 
     // Only a ring's tails depend on its head, so other edges are counted once.
     if counts.is_empty() or @query.edges is :ring {
       ends = @tails_for(head, edit meter)
-      counts = @trellis.count_walks(ends, edit meter)
+      counts = @trellis.count_crossings(ends, edit meter)
     }
 
-    proof @walks_from_head(node, ends)
+    proof @crossings_from_head(node, ends)
     total = trellises.add_counts(total, counts[node], edit meter)
   }
 
   total
 }
 
-// The counts say which link the nth walk takes at every turn, so this never enters a dead end.
+// The counts say which link the nth crossing takes at every turn, so this never enters a dead end.
 fn Sweep.list(self, edit listing: Listing, edit meter: Meter) fails OutOfBudget {
   proved require listing.offered.size == 0
   claim if succeeds { @query.has_filled(listing) }
@@ -163,28 +163,28 @@ fn Sweep.list(self, edit listing: Listing, edit meter: Meter) fails OutOfBudget 
   cap = no_limit
 
   proof @query.fits_before_bounds(@span())
-  var counts = trellises.WalkCounts { ends: [], cap, layers: [] }
+  var counts = trellises.CrossingCounts { ends: [], cap, layers: [] }
   for node in 0..@trellis.nodes {
     // Each row is at its own position, which is why none is missed or repeated.
     invariant @query.are_in_position(listing.offered)
     invariant listing.offered.size == @query.fits_before(node, @span())
     invariant meter.paid_since(old meter) >= listing.offered.size * @query.size()
       and Meter.spend never failed
-    invariant counts.cap == cap and (counts.layers.size == 0 or @trellis.is_complete(counts))
+    invariant counts.cap == cap and (counts.layers.size == 0 or @trellis.has_all_crossings(counts))
     invariant counts.layers.size == 0 or @query.edges is :ring or @are_tails(counts.ends, [])
 
     head = @cells_of(node, edit meter)
     if not @can_start_with(head, edit meter) {
-      proof @walks_from_head(node, counts.ends)
+      proof @crossings_from_head(node, counts.ends)
       continue
     }
 
     if counts.layers.is_empty() or @query.edges is :ring {
       ends = @tails_for(head, edit meter)
-      counts = @trellis.capped_counts(ends, cap, edit meter)
+      counts = @trellis.capped_crossings(ends, cap, edit meter)
     }
 
-    proof @walks_from_head(node, counts.ends)
+    proof @crossings_from_head(node, counts.ends)
     for rank in 0..counts.layers[@trellis.places][node] {
       // A head's rows follow those of all the lower heads.
       invariant @query.are_in_position(listing.offered)
@@ -202,7 +202,7 @@ fn Sweep.list(self, edit listing: Listing, edit meter: Meter) fails OutOfBudget 
     }
 
     // Each row took at least two steps, so the cap wasn't reached and none was left out.
-    prove @trellis.walks(node, 0, counts.ends) < cap
+    prove @trellis.crossings(node, 0, counts.ends) < cap
   }
 }
 
@@ -211,17 +211,17 @@ fn Sweep.nth_row(
   self,
   start: Size,
   rank: Size,
-  counts: trellises.WalkCounts,
+  counts: trellises.CrossingCounts,
   edit meter: Meter,
 ) -> Row fails OutOfBudget {
   spec head = digits(start, @query.rule.symbols, @span())
   spec position = @query.fits_before(start, @span()) + rank
 
   proved require @starts(head), @are_tails(counts.ends, head)
-  proved require @trellis.is_complete(counts), start < @trellis.nodes
-  proved require rank < min(@trellis.walks(start, 0, counts.ends), counts.cap)
+  proved require @trellis.has_all_crossings(counts), start < @trellis.nodes
+  proved require rank < min(@trellis.crossings(start, 0, counts.ends), counts.cap)
   claim if succeeds { @query.fits(result) and @query.position(result) == position }
-  claim meter.paid_since(old meter) >= Trellis.choose_link.calls.size * @trellis.symbols
+  claim meter.paid_since(old meter) >= Trellis.choose_crossing_link.calls.size * @trellis.symbols
   claim if succeeds { meter.paid_since(old meter) > @query.size() }
   claim fails == (Meter.spend failed _)
 
@@ -232,19 +232,19 @@ fn Sweep.nth_row(
     invariant row.size == @span() + at
       and row[..@span()] == head
       and are_digits(row, @query.rule.symbols)
-    invariant Trellis.choose_link.calls.size == at
+    invariant Trellis.choose_crossing_link.calls.size == at
     invariant @passes(row) and @last_node(row) == node and node < @trellis.nodes
     invariant @query.fits_before(value(row, @query.rule.symbols), row.size) + to_skip == position
-    invariant to_skip < min(@trellis.walks(node, at, counts.ends), counts.cap)
+    invariant to_skip < min(@trellis.crossings(node, at, counts.ends), counts.cap)
 
-    symbol = @trellis.choose_link(node, at, counts, edit to_skip)
+    symbol = @trellis.choose_crossing_link(node, at, counts, edit to_skip)
     proof @link_adds_cell(row, symbol)
-    proof @walks_below_are_rows(row, symbol, counts.ends)
+    proof @crossings_below_are_rows(row, symbol, counts.ends)
     row.push(symbol)
     node = (node * @trellis.symbols + symbol) % @trellis.nodes
   }
 
-  proof @fitting_is_walking(row)
+  proof @fitting_is_crossing(row)
   proof numbering.digits_of_value(row[row.size - @span()..], @query.rule.symbols)
   row
 }

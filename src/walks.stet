@@ -1,4 +1,12 @@
 // Counts and ranks the walks through the overlap graph that spell a row.
+//
+// trellis.stet does the same for a chart's crossings, and the two are kept apart on purpose:
+// - A link here is allowed where its label is the row's cell, which needs no table. A chart's
+//   column can allow any set of windows, so a trellis stores a mark for each window at each place.
+//   Building one for a row would take memory and budget that a walk doesn't need.
+// - Counting walks has no budget, while counting crossings pays for each addition.
+// - One generic version of both, which asked its graph for each link, listed predecessors about a
+//   tenth slower.
 
 part of rowrules
 

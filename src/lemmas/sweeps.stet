@@ -1,4 +1,4 @@
-// Shows that the walks through a sweep's trellis are just the rows that fit its chart.
+// Shows that the crossings through a sweep's trellis are just the rows that fit its chart.
 
 part of rowrules
 
@@ -95,7 +95,7 @@ proof fn Sweep.ends_decide_columns(self, row: [u8]) {
   }
 }
 
-proof fn Sweep.fitting_is_walking(self, row: [u8]) {
+proof fn Sweep.fitting_is_crossing(self, row: [u8]) {
   require row.size == @query.size(), are_digits(row, @query.rule.symbols)
 
   spec head = row[..@span()]
@@ -162,56 +162,56 @@ spec fn Sweep.is_prefix(self, cells: [u8], ends: [Bool]) -> Bool {
     and (not @starts(cells[..@span()]) or @are_tails(ends, cells[..@span()]))
 }
 
-spec fn Sweep.is_walk(self, cells: [u8]) -> Bool {
+spec fn Sweep.begins_crossing(self, cells: [u8]) -> Bool {
   cells.size >= @span() and @starts(cells[..@span()]) and @passes(cells)
 }
 
-// The rows that fit and begin with some cells are as many as the walks that lead on from them.
-proof fn Sweep.walks_are_rows(self, cells: [u8], ends: [Bool]) {
+// The rows that fit and begin with some cells are as many as the crossings that lead on from them.
+proof fn Sweep.crossings_are_rows(self, cells: [u8], ends: [Bool]) {
   require @is_prefix(cells, ends)
   decreases (@query.size() - cells.size, @query.rule.symbols + 1)
 
   spec number = value(cells, @query.rule.symbols)
-  spec walks = @trellis.walks(@last_node(cells), cells.size - @span(), ends)
+  spec crossings = @trellis.crossings(@last_node(cells), cells.size - @span(), ends)
 
   claim @query.fits_before(number + 1, cells.size)
-    == @query.fits_before(number, cells.size) + if @is_walk(cells) { walks } else { 0 }
+    == @query.fits_before(number, cells.size) + if @begins_crossing(cells) { crossings } else { 0 }
 
   if cells.size < @query.size() {
-    @walks_below_are_rows(cells, @query.rule.symbols, ends)
+    @crossings_below_are_rows(cells, @query.rule.symbols, ends)
   } else {
-    @fitting_is_walking(cells)
+    @fitting_is_crossing(cells)
     numbering.digits_of_value(cells, @query.rule.symbols)
   }
 }
 
 // The same, of those whose next cell is less than `bound`.
-proof fn Sweep.walks_below_are_rows(self, cells: [u8], bound: Int, ends: [Bool]) {
+proof fn Sweep.crossings_below_are_rows(self, cells: [u8], bound: Int, ends: [Bool]) {
   require @is_prefix(cells, ends), cells.size < @query.size(), 0 <= bound <= @query.rule.symbols
   decreases (@query.size() - cells.size, bound)
 
   spec number = value(cells, @query.rule.symbols)
-  spec walks = @trellis.walks_below(@last_node(cells), bound, cells.size - @span(), ends)
+  spec crossings = @trellis.crossings_below(@last_node(cells), bound, cells.size - @span(), ends)
 
   claim @query.fits_before(number * @query.rule.symbols + bound, cells.size + 1)
-    == @query.fits_before(number, cells.size) + if @is_walk(cells) { walks } else { 0 }
+    == @query.fits_before(number, cells.size) + if @begins_crossing(cells) { crossings } else { 0 }
 
   if bound > 0 {
-    @walks_below_are_rows(cells, bound - 1, ends)
+    @crossings_below_are_rows(cells, bound - 1, ends)
     @link_adds_cell(cells, u8(bound - 1))
-    @walks_are_rows(cells + [u8(bound - 1)], ends)
+    @crossings_are_rows(cells + [u8(bound - 1)], ends)
   }
 }
 
-proof fn Sweep.walks_from_head(self, node: Int, ends: [Bool]) {
+proof fn Sweep.crossings_from_head(self, node: Int, ends: [Bool]) {
   spec head = digits(node, @query.rule.symbols, @span())
 
   require 0 <= node < @trellis.nodes, not @starts(head) or @are_tails(ends, head)
 
   claim @query.fits_before(node + 1, @span())
     == @query.fits_before(node, @span())
-      + if @starts(head) { @trellis.walks(node, 0, ends) } else { 0 }
+      + if @starts(head) { @trellis.crossings(node, 0, ends) } else { 0 }
 
   numbering.value_of_digits(node, @query.rule.symbols, @span())
-  @walks_are_rows(head, ends)
+  @crossings_are_rows(head, ends)
 }
