@@ -105,36 +105,3 @@ pub spec fn are_in_order(rings: [SteadyRing]) -> Bool {
     }
   }
 }
-
-// Whether none of a ring's rotations comes before it in dictionary order.
-pub spec fn is_first_rotation(ring: [u8]) -> Bool {
-  every turn in 0..ring.size { not turned(ring, turn).less(ring) }
-}
-
-// Whether this is the smallest turn that leaves a ring as it was.
-pub spec fn has_period(ring: [u8], period: Int) -> Bool {
-  0 < period <= ring.size
-    and turned(ring, period) == ring
-    and every turn in 1..period { turned(ring, turn) != ring }
-}
-
-// Returns a ring's period, or none if another of its rotations comes before it in dictionary order.
-// This is the scan from Duval's algorithm.
-fn period_of_first_rotation(ring: [u8]) -> Size? {
-  require ring.size > 0
-  claim (result is not none) == is_first_rotation(ring)
-  claim if result is some(found) { has_period(ring, found) }
-
-  var period: Size = 1
-  for at in 1..ring.size {
-    // The cells so far repeat with this period, and could still begin a first rotation.
-    invariant is_scanned(ring, at, period)
-
-    proof scan_goes_on(ring, at, period)
-    if ring[at] < ring[at - period] { return none }
-    if ring[at] > ring[at - period] { period = at + 1 }
-  }
-
-  proof scan_ends(ring, period)
-  if ring.size % period == 0 { period } else { none }
-}

@@ -68,11 +68,6 @@ pub spec fn Rule.shifts(self, ring: [u8], shift: Int) -> Bool {
   @leads_to(ring, turned(ring, shift), :ring)
 }
 
-spec fn turned(ring: [u8], shift: Int) -> [u8] {
-  if ring.size == 0 { return [] }
-  range_list(0, ring.size).map(at => ring[(at - shift).floor_mod(ring.size)])
-}
-
 fn Rule.list_rings(self, size: Size, shift: Int, limit: Limit, edit meter: Meter) -> List<Row>
     fails OutOfBudget {
   require size > 0

@@ -1,10 +1,41 @@
-// Gives all the rotations of a ring one name, which is the first of them in dictionary order.
+// What it means to turn a ring. Rings that are rotations of each other are one *design*, which is
+// named by the first of them in dictionary order.
 
 part of rowrules
+
+// Moves every cell `shift` places to the right.
+spec fn turned(ring: [u8], shift: Int) -> [u8] {
+  if ring.size == 0 { return [] }
+  range_list(0, ring.size).map(at => ring[(at - shift).floor_mod(ring.size)])
+}
 
 // Whether two rings are the same design.
 pub spec fn is_rotation_of(ring: [u8], other: [u8]) -> Bool {
   any turn in 0..other.size { ring == turned(other, turn) }
+}
+
+// Whether none of these rings is a rotation of another.
+pub spec fn are_distinct_designs(rings: [Row]) -> Bool {
+  every one in 0..rings.size {
+    every other in 0..rings.size { one == other or not is_rotation_of(rings[one], rings[other]) }
+  }
+}
+
+// Whether a list has this ring, or a rotation of it that comes before it in dictionary order.
+pub spec fn has_rotation_up_to(rings: [Row], ring: [u8]) -> Bool {
+  any listed in rings { is_rotation_of(ring, listed) and not ring.less(listed) }
+}
+
+// Whether none of a ring's rotations comes before it in dictionary order.
+pub spec fn is_first_rotation(ring: [u8]) -> Bool {
+  every turn in 0..ring.size { not turned(ring, turn).less(ring) }
+}
+
+// Whether this is the smallest turn that leaves a ring as it was.
+pub spec fn has_period(ring: [u8], period: Int) -> Bool {
+  0 < period <= ring.size
+    and turned(ring, period) == ring
+    and every turn in 1..period { turned(ring, turn) != ring }
 }
 
 // Returns a ring's first rotation, after at most three comparisons for each cell.
@@ -38,6 +69,27 @@ fn first_rotation(ring: [u8]) -> Row {
 
   proof last_contender_wins(ring, best, rival)
   ring[best..] + ring[..best]
+}
+
+// Returns a ring's period, or none if another of its rotations comes before it in dictionary order.
+// This is the scan from Duval's algorithm.
+fn period_of_first_rotation(ring: [u8]) -> Size? {
+  require ring.size > 0
+  claim (result is not none) == is_first_rotation(ring)
+  claim if result is some(found) { has_period(ring, found) }
+
+  var period: Size = 1
+  for at in 1..ring.size {
+    // The cells so far repeat with this period, and could still begin a first rotation.
+    invariant is_scanned(ring, at, period)
+
+    proof scan_goes_on(ring, at, period)
+    if ring[at] < ring[at - period] { return none }
+    if ring[at] > ring[at - period] { period = at + 1 }
+  }
+
+  proof scan_ends(ring, period)
+  if ring.size % period == 0 { period } else { none }
 }
 
 expect first_rotation([1, 0, 1, 0, 0]) == [0, 0, 1, 0, 1]

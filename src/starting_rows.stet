@@ -143,18 +143,6 @@ fn Query.list(self, edit listing: Listing, edit meter: Meter) fails OutOfBudget 
   }
 }
 
-// Whether none of these rings is a rotation of another.
-pub spec fn are_distinct_designs(rings: [Row]) -> Bool {
-  every one in 0..rings.size {
-    every other in 0..rings.size { one == other or not is_rotation_of(rings[one], rings[other]) }
-  }
-}
-
-// Whether a list has this ring, or a rotation of it that comes before it in dictionary order.
-pub spec fn has_rotation_up_to(rings: [Row], ring: [u8]) -> Bool {
-  any listed in rings { is_rotation_of(ring, listed) and not ring.less(listed) }
-}
-
 // Returns whether there are any.
 pub fn Rule.can_fit(
   self,
