@@ -16,7 +16,7 @@ part src/count, src/predecessors, src/unreachable, src/rings, src/short_rings, s
 part src/chart, src/starting_rows, src/plan, src/prices, src/candidates, src/sweep, src/listing
 part src/rotation
 part src/lemmas/walks, src/lemmas/strips, src/lemmas/ranks, src/lemmas/starts, src/lemmas/shifts
-part src/lemmas/seeds, src/lemmas/turns, src/lemmas/scan, src/lemmas/designs, src/lemmas/paths
+part src/lemmas/seeds, src/lemmas/turns, src/lemmas/scan, src/lemmas/catalog, src/lemmas/paths
 part src/lemmas/trails, src/lemmas/columns, src/lemmas/fitting, src/lemmas/cones
 part src/lemmas/candidates, src/lemmas/sweeps, src/lemmas/rotations, src/lemmas/listings
 part src/lemmas/tries

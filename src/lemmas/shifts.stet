@@ -33,11 +33,6 @@ proof fn Rule.copying_is_shifting(self, ring: [u8], shift: Int, source: Int) {
   }
 }
 
-proof fn full_turns(at: Int, turns: Int, size: Int) {
-  require size > 0
-  claim (at + turns * size).floor_mod(size) == at.floor_mod(size)
-}
-
 proof fn Rule.unmarked_copies(self, marker: Rule, ring: [u8], blank: [u8], source: Size) {
   require marker.symbols == @symbols, marker.width == @width, marker.left == @left, source < @width
   require every window in 0..@table.size {

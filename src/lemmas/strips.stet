@@ -53,7 +53,7 @@ proof fn Rule.predecessor_is_walk(self, row: [u8], target: [u8], edges: Edges) {
 
   if edges is :ring {
     prove every at in 0..@width - 1 { strip[at] == strip[at + row.size] } by {
-      full_turn(at - @left, row.size)
+      full_turns(at - @left, 1, row.size)
     }
   }
 
@@ -72,9 +72,4 @@ proof fn repeats_from(strip: [u8], period: Int, from: Int, at: Int) {
   } else if at >= from + period {
     repeats_from(strip, period, from, at - period)
   }
-}
-
-proof fn full_turn(at: Int, period: Int) {
-  require period > 0
-  claim (at + period).floor_mod(period) == at.floor_mod(period)
 }

@@ -65,7 +65,7 @@ proof fn Sweep.ends_are_alike(self, row: [u8]) {
     prove every at in -span..span {
       cell_at(head + tail, at, edges) == cell_at(row, at, edges)
     } by {
-      full_turn(at, 2 * span)
+      full_turns(at, 1, 2 * span)
     }
   }
 }

@@ -2,6 +2,13 @@
 
 part of rowrules
 
+// Going all the way round, any number of times, comes back to the same cell.
+proof fn full_turns(at: Int, turns: Int, size: Int) {
+  require size > 0
+  claim (at + turns * size).floor_mod(size) == at.floor_mod(size)
+}
+
+// A position that has already been wrapped round the ring moves as it would have before.
 proof fn wraps_once(at: Int, move: Int, size: Int) {
   require size > 0
   claim (at.floor_mod(size) + move).floor_mod(size) == (at + move).floor_mod(size)

@@ -1,4 +1,4 @@
-// Shows that `steady_rings` keeps each design of ring once: as its first rotation, at its smallest
+// Shows that `steady_rings` keeps each steady ring once: as its first rotation, at its smallest
 // shift.
 
 part of rowrules
