@@ -11,15 +11,26 @@
 
 pub module
 
+// Rules, rows and the overlap graph.
 part src/rule, src/edges, src/text, src/overlap, src/walks
-part src/count, src/predecessors, src/unreachable, src/rings, src/short_rings, src/catalog
-part src/chart, src/starting_rows, src/plan, src/prices, src/candidates, src/sweep, src/listing
+part src/lemmas/walks, src/lemmas/strips, src/lemmas/ranks
+
+// Predecessors, and patterns that have none.
+part src/count, src/predecessors, src/unreachable
+part src/lemmas/starts, src/lemmas/paths, src/lemmas/trails
+
+// Rotation.
 part src/rotation
-part src/lemmas/walks, src/lemmas/strips, src/lemmas/ranks, src/lemmas/starts, src/lemmas/shifts
-part src/lemmas/seeds, src/lemmas/turns, src/lemmas/scan, src/lemmas/catalog, src/lemmas/paths
-part src/lemmas/trails, src/lemmas/columns, src/lemmas/fitting, src/lemmas/cones
-part src/lemmas/candidates, src/lemmas/sweeps, src/lemmas/rotations, src/lemmas/listings
-part src/lemmas/tries
+part src/lemmas/turns, src/lemmas/designs, src/lemmas/first_rotation, src/lemmas/scan
+
+// Rings that are short, or that stay still or shift.
+part src/short_rings, src/rings, src/catalog
+part src/lemmas/tries, src/lemmas/shifts, src/lemmas/seeds, src/lemmas/catalog
+
+// Charts.
+part src/chart, src/starting_rows, src/plan, src/prices, src/candidates, src/sweep, src/listing
+part src/lemmas/columns, src/lemmas/fitting, src/lemmas/cones, src/lemmas/candidates
+part src/lemmas/sweeps
 
 import big
 import unicode

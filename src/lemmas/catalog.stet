@@ -109,29 +109,6 @@ proof fn Rule.window_turns(self, ring: [u8], turn: Int, at: Int) {
   }
 }
 
-// The turn, below `bound`, that gives the earliest rotation.
-spec fn earliest_turn(ring: [u8], bound: Int) -> Int {
-  claim 0 <= result < max(bound, 1)
-  claim every turn in 0..bound { not turned(ring, turn).less(turned(ring, result)) }
-
-  if bound <= 1 { return 0 }
-
-  best = earliest_turn(ring, bound - 1)
-  if turned(ring, bound - 1).less(turned(ring, best)) { bound - 1 } else { best }
-}
-
-proof fn earliest_is_first(ring: [u8]) {
-  claim is_first_rotation(turned(ring, earliest_turn(ring, ring.size)))
-
-  best = earliest_turn(ring, ring.size)
-  prove every turn in 0..ring.size {
-    not turned(turned(ring, best), turn).less(turned(ring, best))
-  } by {
-    turns_add(ring, best, turn)
-    turn_repeats(ring, ring.size, best + turn)
-  }
-}
-
 proof fn Rule.catalog_is_whole(self, found: [SteadyRing], ring: Row, shift: Int) {
   require @is_catalog(found, ring.size, ring.size, []), @shifts(ring, shift)
   claim has_rotation_of(found, ring)

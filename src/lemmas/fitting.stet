@@ -83,3 +83,20 @@ proof fn Query.list_is_whole(self, rows: [Row], limit: Int) {
     }
   }
 }
+
+// What's true of the rows that a listing was offered.
+proof fn Query.offers_are_whole(self, listing: Listing) {
+  require @has_filled(listing)
+
+  spec offered = listing.offered
+
+  claim offered.size <= @fit_count() and is_listing(offered, offered.size)
+  claim every row: Row {
+    if @fits(row) and not offered.has(row) {
+      listing.is_full() and every earlier in offered { earlier.less(row) }
+    }
+  }
+
+  if offered.last() is some(last) { @position_is_in_range(last) }
+  @list_is_whole(offered, if listing.is_full() { offered.size } else { offered.size + 1 })
+}

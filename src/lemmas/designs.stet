@@ -1,6 +1,76 @@
-// Shows that a listing of distinct designs has the first row that fits of each one.
+// Shows that two rings have the same design exactly when one is a rotation of the other, and that a
+// listing of distinct designs has the first row that fits of each one.
 
 part of rowrules
+
+// The turn, below `bound`, that gives the earliest rotation.
+spec fn earliest_turn(ring: [u8], bound: Int) -> Int {
+  claim 0 <= result < max(bound, 1)
+  claim every turn in 0..bound { not turned(ring, turn).less(turned(ring, result)) }
+
+  if bound <= 1 { return 0 }
+
+  best = earliest_turn(ring, bound - 1)
+  if turned(ring, bound - 1).less(turned(ring, best)) { bound - 1 } else { best }
+}
+
+proof fn earliest_is_first(ring: [u8]) {
+  claim is_first_rotation(turned(ring, earliest_turn(ring, ring.size)))
+
+  best = earliest_turn(ring, ring.size)
+  prove every turn in 0..ring.size {
+    not turned(turned(ring, best), turn).less(turned(ring, best))
+  } by {
+    turns_add(ring, best, turn)
+    turn_repeats(ring, ring.size, best + turn)
+  }
+}
+
+spec fn design_of(ring: [u8]) -> [u8] { turned(ring, earliest_turn(ring, ring.size)) }
+
+proof fn design_is_earliest(ring: [u8], turn: Int) {
+  require ring.size > 0
+  claim not turned(ring, turn).less(design_of(ring))
+
+  turn_repeats(ring, ring.size, turn)
+}
+
+proof fn turn_keeps_design(ring: [u8], turn: Int) {
+  require ring.size > 0
+  claim design_of(turned(ring, turn)) == design_of(ring)
+
+  other = turned(ring, turn)
+  (own_turn, other_turn) = (earliest_turn(ring, ring.size), earliest_turn(other, ring.size))
+
+  // Each one's first rotation is also a rotation of the other, so neither can be earlier.
+  turns_add(ring, turn, other_turn)
+  design_is_earliest(ring, turn + other_turn)
+  turns_add(ring, turn, own_turn - turn)
+
+  // This is the same argument, from the other ring's side.
+  design_is_earliest(other, own_turn - turn)
+}
+
+proof fn rotations_share_design(a: [u8], b: [u8]) {
+  require a.size > 0, b.size > 0
+  claim is_rotation_of(a, b) == (design_of(a) == design_of(b))
+
+  prove every turn in 0..b.size { design_of(turned(b, turn)) == design_of(b) } by {
+    turn_keeps_design(b, turn)
+  }
+
+  if design_of(a) == design_of(b) {
+    (turn_a, turn_b) = (earliest_turn(a, a.size), earliest_turn(b, b.size))
+    turns_add(a, turn_a, -turn_a)
+    turning_cuts(a, 0)
+    turns_add(b, turn_b, -turn_a)
+    turning_cuts(b, 0)
+    turn_repeats(b, b.size, turn_b - turn_a)
+
+    // Turning b to the shared design, and then undoing a's turn, gives a.
+    prove a == turned(b, (turn_b - turn_a).floor_mod(b.size))
+  }
+}
 
 // The rows that are no rotation of an earlier one.
 spec fn first_of_each(rows: [Row]) -> [Row] {
@@ -34,23 +104,6 @@ proof fn first_of_each_stands_for_all(rows: [Row]) {
   claim every row in rows { stands_for(kept, row) }
 
   if rows.size > 0 { first_of_each_stands_for_all(rows[..rows.size - 1]) }
-}
-
-// What's true of the rows that a listing was offered.
-proof fn Query.offers_are_whole(self, listing: Listing) {
-  require @has_filled(listing)
-
-  spec offered = listing.offered
-
-  claim offered.size <= @fit_count() and is_listing(offered, offered.size)
-  claim every row: Row {
-    if @fits(row) and not offered.has(row) {
-      listing.is_full() and every earlier in offered { earlier.less(row) }
-    }
-  }
-
-  if offered.last() is some(last) { @position_is_in_range(last) }
-  @list_is_whole(offered, if listing.is_full() { offered.size } else { offered.size + 1 })
 }
 
 proof fn Query.designs_are_whole(self, listing: Listing) {

@@ -1,53 +1,6 @@
-// Shows that `first_rotation` finds a ring's first rotation, which two rings share exactly when one
-// is a rotation of the other.
+// Shows that `first_rotation` finds a ring's first rotation.
 
 part of rowrules
-
-spec fn design_of(ring: [u8]) -> [u8] { turned(ring, earliest_turn(ring, ring.size)) }
-
-proof fn design_is_earliest(ring: [u8], turn: Int) {
-  require ring.size > 0
-  claim not turned(ring, turn).less(design_of(ring))
-
-  turn_repeats(ring, ring.size, turn)
-}
-
-proof fn turn_keeps_design(ring: [u8], turn: Int) {
-  require ring.size > 0
-  claim design_of(turned(ring, turn)) == design_of(ring)
-
-  other = turned(ring, turn)
-  (own_turn, other_turn) = (earliest_turn(ring, ring.size), earliest_turn(other, ring.size))
-
-  // Each one's first rotation is also a rotation of the other, so neither can be earlier.
-  turns_add(ring, turn, other_turn)
-  design_is_earliest(ring, turn + other_turn)
-  turns_add(ring, turn, own_turn - turn)
-
-  // This is the same argument, from the other ring's side.
-  design_is_earliest(other, own_turn - turn)
-}
-
-proof fn rotations_share_design(a: [u8], b: [u8]) {
-  require a.size > 0, b.size > 0
-  claim is_rotation_of(a, b) == (design_of(a) == design_of(b))
-
-  prove every turn in 0..b.size { design_of(turned(b, turn)) == design_of(b) } by {
-    turn_keeps_design(b, turn)
-  }
-
-  if design_of(a) == design_of(b) {
-    (turn_a, turn_b) = (earliest_turn(a, a.size), earliest_turn(b, b.size))
-    turns_add(a, turn_a, -turn_a)
-    turning_cuts(a, 0)
-    turns_add(b, turn_b, -turn_a)
-    turning_cuts(b, 0)
-    turn_repeats(b, b.size, turn_b - turn_a)
-
-    // Turning b to the shared design, and then undoing a's turn, gives a.
-    prove a == turned(b, (turn_b - turn_a).floor_mod(b.size))
-  }
-}
 
 // Whether the rotation that starts at this cell is the first.
 spec fn starts_design(ring: [u8], start: Int) -> Bool { turned(ring, -start) == design_of(ring) }
