@@ -25,7 +25,7 @@ part src/lemmas/turns, src/lemmas/designs, src/lemmas/first_rotation, src/lemmas
 
 // Rings that are short, or that stay still or shift.
 part src/short_rings, src/rings, src/catalog
-part src/lemmas/tries, src/lemmas/shifts, src/lemmas/seeds, src/lemmas/catalog
+part src/lemmas/short_rings, src/lemmas/shifts, src/lemmas/seeds, src/lemmas/catalog
 
 // Charts.
 part src/chart, src/starting_rows, src/plan, src/prices, src/candidates, src/sweep, src/listing

@@ -4,7 +4,7 @@ part of rowrules
 
 // Returns exactly how many rows step to `target`. For each of the target's cells, this makes at
 // most one addition for each entry of the table. A ring repeats that `symbols ^ (width - 1)` times,
-// unless it's less work to try every row.
+// unless it's less work to step every ring of that size.
 pub fn Rule.count_predecessors(self, target: [u8], edges: Edges) -> big.Nat fails BadRow {
   claim never panics
   claim succeeds == @accepts(target, edges)
@@ -13,9 +13,15 @@ pub fn Rule.count_predecessors(self, target: [u8], edges: Edges) -> big.Nat fail
 
   @check_row(target, edges)
   proof @zero_means_none(target, edges)
-  if edges is :ring and @rings_to_try(target.size) is some(rings) {
-    return big.Nat.from_u64(u64(@count_by_trying(target, rings)))
+  if edges is :ring and @is_short_ring(target.size) {
+    big.Nat.from_u64(u64(@count_by_enumerating(target)))
+  } else {
+    @count_by_graph(target, edges)
   }
+}
+
+fn Rule.count_by_graph(self, target: [u8], edges: Edges) -> big.Nat {
+  claim result.value() == @predecessor_count(target, edges)
 
   var total = big.Nat.zero(), counts = List<big.Nat>(), counted_for: Goal? = none
   for start in 0..@links.size {

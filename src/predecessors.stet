@@ -1,7 +1,4 @@
 // Lists a row's predecessors.
-//
-// It first counts the walks that lead on from each node at each cell. Those counts then say which
-// link the nth walk takes at every turn, so listing never enters a dead end.
 
 part of rowrules
 
@@ -38,7 +35,7 @@ pub fn Rule.predecessors(
 
   @check_row(target, edges)
   var meter = Meter.new(budget)
-  var rows = @find_predecessors(target, edges, limit, edit meter)
+  var rows = @predecessors_by_cheaper_way(target, edges, limit, edit meter)
   rows.sort()
   rows
 }
@@ -62,7 +59,8 @@ pub fn Rule.can_reach(self, target: [u8], edges: Edges, budget: Size = default_b
   not rows.is_empty()
 }
 
-fn Rule.find_predecessors(
+// Enumerates a short ring, and otherwise follows the graph. Either way picks the same rows.
+fn Rule.predecessors_by_cheaper_way(
   self,
   target: [u8],
   edges: Edges,
@@ -80,13 +78,13 @@ fn Rule.find_predecessors(
     meter.paid_since(old meter) >= result.size * (target.size + @width)
   }
 
-  if edges is :ring and @rings_to_try(target.size) is some(count) {
-    rings = @try_rings(target.size, count, :steps_to(target), limit, edit meter)
+  if edges is :ring and @is_short_ring(target.size) {
+    rings = @enumerate_rings(target.size, :steps_to(target), limit, edit meter)
     proof @count_is_length(rings, target)
     return rings
   }
 
-  rows = @list_predecessors(target, edges, limit, edit meter)
+  rows = @predecessors_by_graph(target, edges, limit, edit meter)
   prove every row: Row {
     if @leads_to(row, target, edges) and rows.size < limit { rows.has(row) }
   } by {
@@ -96,7 +94,9 @@ fn Rule.find_predecessors(
   rows
 }
 
-fn Rule.list_predecessors(
+// This first counts the walks that lead on from each node at each cell. Those counts then say which
+// link the nth walk takes at every turn, so listing never enters a dead end.
+fn Rule.predecessors_by_graph(
   self,
   target: [u8],
   edges: Edges,

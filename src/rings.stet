@@ -89,8 +89,8 @@ fn Rule.list_rings(self, size: Size, shift: Int, limit: Limit, edit meter: Meter
   source = (@left - shift.floor_mod(size)).floor_mod(size)
   var rings = if source >= @width {
     @rings_copying_outside(size, source, limit, edit meter)
-  } else if @rings_to_try(size) is some(count) {
-    @try_rings(size, count, :copies(source), limit, edit meter)
+  } else if @is_short_ring(size) {
+    @enumerate_rings(size, :copies(source), limit, edit meter)
   } else {
     @rings_copying_inside(size, source, limit, edit meter)
   }
@@ -135,7 +135,7 @@ fn Rule.rings_copying_inside(
 
   meter.spend(size)
   blank = List.filled(size, u8(0))
-  rings = marker.list_predecessors(blank, :ring, limit, edit meter)
+  rings = marker.predecessors_by_graph(blank, :ring, limit, edit meter)
   prove every ring: Row {
     marker.leads_to(ring, blank, :ring) == (ring.size == size and @copies(ring, source))
   } by {

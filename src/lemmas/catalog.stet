@@ -49,7 +49,7 @@ proof fn Rule.smallest_is_within_half(self, ring: [u8], shift: Int, period: Int)
   }
 }
 
-// Whether a ring has a smallest shift among those that the search tries.
+// Whether a ring has a smallest shift among those that the search goes through.
 spec fn Rule.has_a_smallest_shift(self, ring: [u8]) -> Bool {
   any shift in -ring.size..=ring.size {
     @has_smallest_shift(ring, shift) and shift_rank(shift) < ring.size

@@ -1,5 +1,5 @@
 // Shows that a ring whose source is outside the window follows from its *seed*, which is the run of
-// cells that the search guesses. So trying every seed finds every such ring, once.
+// cells that the search guesses. So guessing every seed finds every such ring, once.
 
 part of rowrules
 

@@ -1,4 +1,4 @@
-// Shows that trying every ring finds each one once, and finds as many as the graph has walks.
+// Shows that enumerating rings finds each one once, and finds as many as the graph has walks.
 
 part of rowrules
 
@@ -40,7 +40,7 @@ proof fn Rule.numbers_differ(self, a: [u8], b: [u8]) {
   numbering.digits_of_value(@as_in_strip(b), @symbols)
 }
 
-proof fn Rule.one_more_is_tried(self, found: [Row], ring: Row, wanted: RingTest) {
+proof fn Rule.one_more_is_enumerated(self, found: [Row], ring: Row, wanted: RingTest) {
   spec number = @ring_number(ring)
 
   require are_digits(ring, @symbols), @are_found(found, ring.size, wanted, number)
