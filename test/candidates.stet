@@ -3,7 +3,7 @@
 // the budget for a sweep.
 import random
 import rowrules { Chart, ChartRow, Edges, OutOfBudget, Row, Rule, parse_row }
-import /tests/samples { free_chart, unchanging }
+import /tests/samples { free_chart, late_clue, unchanging }
 
 const few = 1024
 
@@ -158,10 +158,8 @@ fn check_first_rows(height: Size, edges: Edges) -> Bool {
   is_right
 }
 
-// The first row that fits this chart has 2,048 candidates before it.
 fn check_late_row(size: Size, height: Size, edges: Edges) -> Bool {
-  var chart = free_chart(size, height)
-  chart[height - 1][size - 12] = 1
+  chart = late_clue(size, height)
   is_right =
     unchanging(2).starting_rows(chart, edges, limit: 1) == [parse_row(2048.to_radix(2, size))]
   if not is_right {

@@ -1,13 +1,20 @@
-// Checks that the default budget covers the sizes that README.md gives, by reading them from it.
-// The other scripts here check its promises about cuffs, puzzles, candidates and short rings.
+// Checks that the default budget covers the sizes that README.md gives, and runs out where it says,
+// by reading the figures from it. The other scripts here check its promises about cuffs, puzzles,
+// candidates and short rings.
 import big
 import io
 import rowrules { Edges, OutOfBudget, Rule }
-import /tests/samples { free_chart, unchanging }
+import /tests/samples { free_chart, late_clue, unchanging }
 
 fn main() -> u8 {
   readme = io.read("README.md").into_text() else panic("README.md is text")
-  results = [check_steady_rings(readme), check_long_ring(readme), check_chart_table(readme)]
+  results = [
+    check_steady_rings(readme),
+    check_long_ring(readme),
+    check_mirror(readme),
+    check_chart_table(readme),
+    check_taller_chart(readme),
+  ]
   if results.has(false) { 1 } else { 0 }
 }
 
@@ -15,7 +22,7 @@ fn main() -> u8 {
 fn number_after(readme: Str, words: Str) -> Size {
   rest = readme.cut_text(words).1 else panic("README.md no longer says \"{words}\"")
   for word in rest.words() {
-    if word.to_int() is some(number) { return number }
+    if word.replace(",", "").to_int() is some(number) { return number }
   }
 
   panic("README.md has no number after \"{words}\"")
@@ -39,6 +46,46 @@ fn check_steady_rings(readme: Str) -> Bool {
 fn check_long_ring(readme: Str) -> Bool {
   ring = List.filled(number_after(readme, "only covers rings of"), u8(15))
   unchanging(16).predecessors(ring, :ring) == [ring]
+}
+
+// Every pattern can arise under rule 30, and so under four steps of it.
+fn check_mirror(readme: Str) -> Bool {
+  rule = Rule.from_function(2, 9, cells => after_rule_30(cells))
+  mirror = Rule.from_function(2, 9, cells => after_rule_30(cells.reversed()))
+  enough = number_after(readme, "though a budget of") * 1_000_000
+  enough_for_mirror = number_after(readme, "The mirror image needs")
+  is_right = runs_out(() => rule.shortest_unreachable())
+    and rule.shortest_unreachable(budget: enough).is_empty()
+    and mirror.shortest_unreachable(budget: enough_for_mirror).is_empty()
+  if not is_right {
+    Log.line("wrong for four steps of rule 30, or for their mirror image")
+  }
+
+  is_right
+}
+
+// Steps a window until it has one cell left.
+fn after_rule_30(cells: [u8]) -> u8 {
+  if cells.size == 1 { return cells[0] }
+  after_rule_30(List.filled_by(cells.size - 2, at => cells[at] ^ (cells[at + 1] | cells[at + 2])))
+}
+
+fn check_taller_chart(readme: Str) -> Bool {
+  size = number_after(readme, "changes nothing, and a ring of")
+  shorter = late_clue(size, number_after(readme, "runs out on a sweep at"))
+  taller = late_clue(size, number_after(readme, "but answers at"))
+  rule = unchanging(2)
+  is_right = runs_out(() => rule.can_fit(shorter, :ring)) and rule.can_fit(taller, :ring)
+  if not is_right {
+    Log.line("wrong for the chart that runs out where a taller one doesn't")
+  }
+
+  is_right
+}
+
+fn runs_out<T, E>(search: fn() -> T fails E | OutOfBudget) -> Bool {
+  _ = search() catch OutOfBudget(_) { return true }
+  false
 }
 
 fn check_chart_table(readme: Str) -> Bool {
