@@ -65,9 +65,13 @@ fn check_mirror(readme: Str) -> Bool {
 }
 
 // Steps a window until it has one cell left.
-fn after_rule_30(cells: [u8]) -> u8 {
-  if cells.size == 1 { return cells[0] }
-  after_rule_30(List.filled_by(cells.size - 2, at => cells[at] ^ (cells[at + 1] | cells[at + 2])))
+fn after_rule_30(window: [u8]) -> u8 {
+  var row = copy window
+  for _ in 0..window.size / 2 {
+    row = List.filled_by(row.size - 2, at => row[at] ^ (row[at + 1] | row[at + 2]))
+  }
+
+  row[0]
 }
 
 fn check_taller_chart(readme: Str) -> Bool {
